@@ -1,0 +1,22 @@
+# Notes
+
+## Open questions about the spec
+- **What is one exception when only directions are matched?** It's taken to be one wrong *value*, as
+  in the other modes, and not one wrong step. So the two steps that touch it may both differ, but
+  some value in its place has to mend them. For the example 1 2 3 4, the stretch 5 9 7 8 has an
+  outlier, and 5 6 1 2 doesn't match, since no single value would make it rise throughout.
+- **Should an order search rank a transposition first?** An increasing transformation must never
+  change direction or order matches, and it can turn a transposition into a mere order match. So
+  `find` never looks at intervals, and `find_with_intervals` is there for a caller who wants that.
+- **Which is stricter, an exact match in a loose mode or a strict one with an outlier?** The exact
+  one, so that allowing an outlier only adds to the end of the results.
+
+## Rules that must always hold
+1. Every occurrence is found, once, even if it overlaps another.
+2. Whatever is returned really matches in the mode that it names, and lies inside one sequence.
+3. A strictly increasing transformation of the values never changes the direction or order matches.
+4. In order mode, equal values match only equal values.
+5. The position that's blamed is the offending one: the stretch matches apart from it, and doesn't
+   match as it stands.
+6. A stricter occurrence is never ranked after a looser one.
+7. Intervals are exact, however large the integers are.
