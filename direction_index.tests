@@ -1,0 +1,28 @@
+fn starts(values: List<Int>, example: [Int]) -> List<Int> {
+  DirectionIndex.new([values]).candidates(example).map(place => Int(place.start)).sorted()
+}
+
+test "a key has the first step in its highest bits" {
+  expect keys_of([1, 5, 5, 2]) == [0x9000_0000, 0x4000_0000, 0, 0]
+}
+
+test "only the places with the example's directions are proposed" {
+  values: List<Int> = [1, 2, 2, 3, 4, 4, 0, 7]
+  expect starts(values, [10, 20]) == [0, 2, 3, 6]
+  expect starts(values, [10, 20, 20]) == [0, 3]
+  expect starts(values, [10, 10, 10]) == []
+}
+
+test "a single value has no steps, so every place is proposed" {
+  expect starts([3, 1, 2], [9]) == [0, 1, 2]
+}
+
+test "a long example is looked up by the steps that fit in a key" {
+  rising = List.filled_by(20, i => Int(i))
+  expect starts(rising, rising) == [0, 1, 2, 3]
+}
+
+test "a place names its sequence" {
+  sequences: List<List<Int>> = [[2, 1], [], [5, 4, 6]]
+  expect DirectionIndex.new(sequences).candidates([0, 1]) == [Place { sequence: 2, start: 1 }]
+}
