@@ -2,14 +2,37 @@
 
 import ./direction { direction }
 
-pub fn same_directions<T: Ordered>(example: [T], stretch: [T]) -> Bool {
-  require stretch.size == example.size
+// An example, prepared for comparing with many stretches.
+pub type Pattern<T: Ordered> {
+  example: [T],
+  ascending: List<Int>,  // The example's offsets, from its lowest value to its highest.
+}
 
-  for at in 1..example.size {
-    if direction(stretch[at - 1], stretch[at]) != direction(example[at - 1], example[at]) {
-      return false
-    }
+pub fn Pattern.new(example: [T]) -> Pattern<T> {
+  Pattern { example, ascending: example.sorted_indexes((a, b) => a < b) }
+}
+
+pub fn Pattern.same_directions(self, stretch: [T]) -> Bool {
+  require stretch.size == @example.size
+
+  for at in 1..stretch.size {
+    if not same_step(@example, stretch, at - 1, at) { return false }
   }
 
   true
+}
+
+// It's enough to compare each value with the next higher one, since order is transitive.
+pub fn Pattern.same_order(self, stretch: [T]) -> Bool {
+  require stretch.size == @example.size
+
+  for rank in 1..stretch.size {
+    if not same_step(@example, stretch, @ascending[rank - 1], @ascending[rank]) { return false }
+  }
+
+  true
+}
+
+fn same_step<T: Ordered>(example: [T], stretch: [T], from: Int, to: Int) -> Bool {
+  direction(stretch[from], stretch[to]) == direction(example[from], example[to])
 }

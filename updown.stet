@@ -4,10 +4,19 @@
 pub module
 
 import ./direction_index { DirectionIndex }
-import ./matching
+import ./matching { Pattern }
+
+// From the loosest to the strictest. A stretch that matches in one mode matches in those before it.
+pub type Mode =
+  | directions  // Each step goes up, goes down or stays level as the example's does.
+  | order  // Any two values compare as the example's do, so equal values match only equal ones.
 
 // The stretch that begins at sequences[sequence][start], and is as long as the example.
-pub data Occurrence { sequence: Size, start: Size }
+pub data Occurrence {
+  sequence: Size,
+  start: Size,
+  mode: Mode,  // The strictest mode that it matches in, which may be stricter than was asked for.
+}
 
 // A value that isn't equal to itself, such as a NaN, neither rises nor falls.
 pub data UnorderedValue { sequence: Size, position: Size }
@@ -39,21 +48,28 @@ pub fn Index.new(take sequences: List<List<T>>) -> Index<T> fails UnorderedValue
   Index { sequences, places }
 }
 
-// Returns every stretch whose steps go the same ways as the example's, by sequence and then start.
-pub fn Index.find(self, example: [T]) -> List<Occurrence> fails BadExample {
+// Returns every stretch that matches the example in the given mode. The strictest come first, and
+// those that tie are in order of sequence and then start.
+pub fn Index.find(self, example: [T], mode: Mode) -> List<Occurrence> fails BadExample {
   check_example(example)
 
+  pattern = Pattern.new(example)
   var found = List<Occurrence>()
   for place in @places.candidates(example) {
     values = @sequences[place.sequence]
     stretch = values.slice(place.start, place.start + example.size) else continue
-    if matching.same_directions(example, stretch) {
-      found.push(Occurrence { sequence: place.sequence, start: place.start })
-    }
+    strictest = grade(pattern, stretch, mode) else continue
+    found.push(Occurrence { sequence: place.sequence, start: place.start, mode: strictest })
   }
 
-  found.sort_by(each => (each.sequence, each.start))
+  found.sort_by(each => (-Int(each.mode), each.sequence, each.start))
   found
+}
+
+fn grade<T: Ordered>(pattern: Pattern<T>, stretch: [T], loosest: Mode) -> Mode? {
+  if pattern.same_order(stretch) { return :order }
+  if loosest is :directions and pattern.same_directions(stretch) { return :directions }
+  none
 }
 
 fn check_example<T: Ordered>(example: [T]) {
