@@ -1,6 +1,7 @@
 // Compares one stretch with the example.
 
 import ./direction { direction }
+import ./integer { Integer }
 
 // An example, prepared for comparing with many stretches.
 pub type Pattern<T: Ordered> {
@@ -31,6 +32,20 @@ pub fn Pattern.same_order(self, stretch: [T]) -> Bool {
   }
 
   true
+}
+
+pub fn Pattern.same_intervals<T: Ordered + Integer>(self, stretch: [T]) -> Bool {
+  require stretch.size == @example.size
+
+  for at in 1..stretch.size {
+    if interval(stretch, at - 1, at) != interval(@example, at - 1, at) { return false }
+  }
+
+  true
+}
+
+fn interval<T: Integer>(values: [T], from: Int, to: Int) -> i128 {
+  values[to].widened() - values[from].widened()
 }
 
 fn same_step<T: Ordered>(example: [T], stretch: [T], from: Int, to: Int) -> Bool {

@@ -4,12 +4,17 @@
 pub module
 
 import ./direction_index { DirectionIndex }
+import ./integer { Integer }
 import ./matching { Pattern }
 
 // From the loosest to the strictest. A stretch that matches in one mode matches in those before it.
 pub type Mode =
   | directions  // Each step goes up, goes down or stays level as the example's does.
   | order  // Any two values compare as the example's do, so equal values match only equal ones.
+  | intervals  // The stretch is the example with one integer added to every value.
+
+// The modes that only compare values, and so suit any ordered type.
+pub type RelativeMode = Mode where it is not :intervals
 
 // The stretch that begins at sequences[sequence][start], and is as long as the example.
 pub data Occurrence {
@@ -50,24 +55,47 @@ pub fn Index.new(take sequences: List<List<T>>) -> Index<T> fails UnorderedValue
 
 // Returns every stretch that matches the example in the given mode. The strictest come first, and
 // those that tie are in order of sequence and then start.
-pub fn Index.find(self, example: [T], mode: Mode) -> List<Occurrence> fails BadExample {
+//
+// It never looks at intervals, so a strictly increasing transformation doesn't change the result.
+pub fn Index.find(self, example: [T], mode: RelativeMode) -> List<Occurrence> fails BadExample {
   check_example(example)
 
   pattern = Pattern.new(example)
+  @search(example, stretch => grade(pattern, stretch, mode))
+}
+
+// Like find, but for integers. A stretch with the example's exact intervals ranks above the rest,
+// which are only returned in a looser mode.
+pub fn Index.find_with_intervals<T: Ordered + Owned + Integer>(
+  self,
+  example: [T],
+  mode: Mode = :intervals,
+) -> List<Occurrence> fails BadExample {
+  check_example(example)
+
+  pattern = Pattern.new(example)
+  @search(example, stretch => {
+    if pattern.same_intervals(stretch) { :intervals } else { grade(pattern, stretch, mode) }
+  })
+}
+
+// Verifies each place that the index proposes, and ranks those that pass.
+fn Index.search(self, example: [T], verify: fn([T]) -> Mode?) -> List<Occurrence> {
   var found = List<Occurrence>()
   for place in @places.candidates(example) {
     values = @sequences[place.sequence]
     stretch = values.slice(place.start, place.start + example.size) else continue
-    strictest = grade(pattern, stretch, mode) else continue
-    found.push(Occurrence { sequence: place.sequence, start: place.start, mode: strictest })
+    mode = verify(stretch) else continue
+    found.push(Occurrence { sequence: place.sequence, start: place.start, mode })
   }
 
   found.sort_by(each => (-Int(each.mode), each.sequence, each.start))
   found
 }
 
+// Returns the strictest relative mode that the stretch matches in, of those that are wanted.
 fn grade<T: Ordered>(pattern: Pattern<T>, stretch: [T], loosest: Mode) -> Mode? {
-  if pattern.same_order(stretch) { return :order }
+  if loosest is not :intervals and pattern.same_order(stretch) { return :order }
   if loosest is :directions and pattern.same_directions(stretch) { return :directions }
   none
 }

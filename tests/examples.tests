@@ -69,3 +69,36 @@ test "order matches are ranked before those that only have the directions" {
   expect found.map(each => (each.start, each.mode))
     == [(2, :order), (0, :directions), (4, :directions)]
 }
+
+test "interval mode finds a melody in another key, and not at another scale" {
+  index = index_of([60, 64, 62, 10, 18, 14, 67, 71, 69])
+  expect starts(index.find_with_intervals([0, 4, 2])) == [0, 6]
+}
+
+test "intervals rank above order, and order above directions" {
+  found = index_of([5, 9, 1, 8, 2, 6, 4]).find_with_intervals([0, 4, 2], :directions)
+  expect found.map(each => (each.start, each.mode))
+    == [(4, :intervals), (2, :order), (0, :directions)]
+}
+
+test "find doesn't promote a transposition" {
+  expect index_of([2, 6, 4]).find([0, 4, 2], :order).map(each => each.mode) == [:order]
+}
+
+test "intervals neither overflow nor wrap" {
+  (low, high) = (Int.min_value(), Int.max_value())
+  index = index_of([low, high, low, high - 1])
+  expect starts(index.find_with_intervals([low, high])) == [0]
+  expect starts(index.find_with_intervals([low + 1, high])) == [2]
+  expect starts(index.find_with_intervals([0, 1])) == []
+}
+
+type Note = u8 where it <= 127
+
+test "unsigned and ranged integers have intervals too" {
+  notes = Index<Note>.new([[127, 0, 72, 60]])
+  expect starts(notes.find_with_intervals([12, 0])) == [2]
+
+  top = u64.max_value()
+  expect starts(Index<u64>.new([[top, 0, 1]]).find_with_intervals([top - 1, top])) == [1]
+}

@@ -1,7 +1,7 @@
 // Compares the package with a slow model, which is written from the spec and has no index.
 
 import random
-import updown { Index, Mode, Occurrence }
+import updown { Index, Mode, Occurrence, RelativeMode }
 
 fn compares_alike(example: [Int], stretch: [Int], i: Int, j: Int) -> Bool {
   (example[i] < example[j]) == (stretch[i] < stretch[j])
@@ -14,6 +14,7 @@ fn matches(example: [Int], stretch: [Int], mode: Mode) -> Bool {
       agrees = match mode {
         :directions => j != i - 1 or compares_alike(example, stretch, i, j)
         :order => compares_alike(example, stretch, i, j)
+        :intervals => i128(stretch[i]) - i128(example[i]) == i128(stretch[j]) - i128(example[j])
       }
 
       if not agrees { return false }
@@ -45,6 +46,11 @@ fn expect_agreement(index: Index<Int>, example: [Int]) {
   sequences = index.sequences
   expect index.find(example, :order) == model(sequences, example, [:order])
   expect index.find(example, :directions) == model(sequences, example, [:order, :directions])
+
+  modes: List<Mode> = [:intervals, :order, :directions]
+  for at, mode in modes {
+    expect index.find_with_intervals(example, mode) == model(sequences, example, modes[..at + 1])
+  }
 }
 
 // Every list of the given size whose values are below the base.
@@ -65,6 +71,11 @@ test "generated sequences agree with the model" (lists: List<List<Small>>, examp
   if example.is_empty() { return }
   index = Index<Int>.new(lists.map(values => values.map(value => Int(value))))
   expect_agreement(index, example.map(value => Int(value)))
+}
+
+test "integers of any size agree with the model" (values: List<Int>, example: List<Int>) {
+  if example.is_empty() { return }
+  expect_agreement(Index<Int>.new([values, example]), example)
 }
 
 // A long example seldom occurs by chance, so these sequences are made of altered copies of it.
@@ -95,7 +106,7 @@ fn stretched(value: Small) -> F64 { F64(value).exp() - 20.0 }
 
 test "an increasing transformation changes nothing" (values: List<Small>, example: List<Small>) {
   if example.is_empty() { return }
-  mode = each(Mode.directions, Mode.order)
+  mode: RelativeMode = each(:directions, :order)
   plain = Index<Small>.new([values]).find(example, mode)
   expect Index<F64>.new([values.map(stretched)]).find(example.map(v => F64(v)), mode) == plain
   expect Index<Text>.new([values.map(v => "{v}")]).find(example.map(v => "x{v}"), mode) == plain
