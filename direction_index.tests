@@ -26,3 +26,24 @@ test "a place names its sequence" {
   sequences: List<List<Int>> = [[2, 1], [], [5, 4, 6]]
   expect DirectionIndex.new(sequences).candidates([0, 1]) == [Place { sequence: 2, start: 1 }]
 }
+
+test "an outlier may change one step or two adjacent ones, and no more" {
+  sequences: List<List<Int>> = [
+    [1, 2, 3, 4, 5],
+    [9, 2, 3, 4, 5],
+    [1, 2, 2, 0, 5],
+    [1, 2, 3, 4, 4],
+    [9, 2, 3, 0, 5],
+    [9, 8, 7, 6, 7],
+  ]
+
+  places = DirectionIndex.new(sequences).candidates([1, 2, 3, 4, 5], allow_outlier: true)
+  proposed = places.filter(place => place.start == 0).map(place => Int(place.sequence))
+  expect proposed.sorted() == [0, 1, 2, 3]
+}
+
+test "no prefix is looked up twice" (key: u32, steps: StepCount) {
+  wanted = prefix(key, steps)
+  nearby = nearby_prefixes(wanted, steps)
+  expect Set.of(nearby).size == nearby.size and not nearby.has(wanted)
+}
