@@ -5,7 +5,7 @@ pub module
 
 import ./direction_index { DirectionIndex }
 import ./integer { Integer }
-import ./matching { Pattern }
+import ./matching { Fit, Pattern }
 
 // From the loosest to the strictest. A stretch that matches in one mode matches in those before it.
 pub type Mode =
@@ -21,7 +21,14 @@ pub data Occurrence {
   sequence: Size,
   start: Size,
   mode: Mode,  // The strictest mode that it matches in, which may be stricter than was asked for.
+  outlier: Outlier? = none,  // The exception that it needs, if it doesn't match as it stands.
 }
+
+// Has an offset from the stretch's start, and an other_offset if either of two could be blamed.
+pub type Outlier = matching.Outlier
+
+// How well a stretch matches.
+type Grade { mode: Mode, outlier: Outlier? }
 
 // A value that isn't equal to itself, such as a NaN, neither rises nor falls.
 pub data UnorderedValue { sequence: Size, position: Size }
@@ -53,51 +60,82 @@ pub fn Index.new(take sequences: List<List<T>>) -> Index<T> fails UnorderedValue
   Index { sequences, places }
 }
 
-// Returns every stretch that matches the example in the given mode. The strictest come first, and
-// those that tie are in order of sequence and then start.
+// Returns every stretch that matches the example in the given mode. With allow_outlier, it also
+// returns those that would match if one value were different.
+//
+// Exact matches come before those with an outlier, and within each the stricter modes come first.
+// Those that tie are in order of sequence and then start.
 //
 // It never looks at intervals, so a strictly increasing transformation doesn't change the result.
-pub fn Index.find(self, example: [T], mode: RelativeMode) -> List<Occurrence> fails BadExample {
+pub fn Index.find(
+  self,
+  example: [T],
+  mode: RelativeMode,
+  allow_outlier: Bool = false,
+) -> List<Occurrence> fails BadExample {
   check_example(example)
 
-  pattern = Pattern.new(example)
-  @search(example, stretch => grade(pattern, stretch, mode))
+  pattern = Pattern.new(example, allow_outlier)
+  @search(example, allow_outlier, stretch => relative_grade(pattern, stretch, mode))
 }
 
-// Like find, but for integers. A stretch with the example's exact intervals ranks above the rest,
-// which are only returned in a looser mode.
+// Like find, but for integers. A stretch with the example's exact intervals ranks above those that
+// only have its order, which are returned too if a looser mode is given.
 pub fn Index.find_with_intervals<T: Ordered + Owned + Integer>(
   self,
   example: [T],
   mode: Mode = :intervals,
+  allow_outlier: Bool = false,
 ) -> List<Occurrence> fails BadExample {
   check_example(example)
 
-  pattern = Pattern.new(example)
-  @search(example, stretch => {
-    if pattern.same_intervals(stretch) { :intervals } else { grade(pattern, stretch, mode) }
-  })
+  pattern = Pattern.new(example, allow_outlier)
+  @search(example, allow_outlier, stretch => integer_grade(pattern, stretch, mode))
 }
 
 // Verifies each place that the index proposes, and ranks those that pass.
-fn Index.search(self, example: [T], verify: fn([T]) -> Mode?) -> List<Occurrence> {
+fn Index.search(
+  self,
+  example: [T],
+  allow_outlier: Bool,
+  verify: fn([T]) -> Grade?,
+) -> List<Occurrence> {
   var found = List<Occurrence>()
-  for place in @places.candidates(example) {
+  for place in @places.candidates(example, allow_outlier) {
     values = @sequences[place.sequence]
     stretch = values.slice(place.start, place.start + example.size) else continue
-    mode = verify(stretch) else continue
-    found.push(Occurrence { sequence: place.sequence, start: place.start, mode })
+    Grade { mode, outlier } = verify(stretch) else continue
+    found.push(Occurrence { sequence: place.sequence, start: place.start, mode, outlier })
   }
 
-  found.sort_by(each => (-Int(each.mode), each.sequence, each.start))
+  found.sort_by(each => (rank(each.mode, each.outlier), each.sequence, each.start))
   found
 }
 
-// Returns the strictest relative mode that the stretch matches in, of those that are wanted.
-fn grade<T: Ordered>(pattern: Pattern<T>, stretch: [T], loosest: Mode) -> Mode? {
-  if loosest is not :intervals and pattern.same_order(stretch) { return :order }
-  if loosest is :directions and pattern.same_directions(stretch) { return :directions }
-  none
+// The strictest rank is 0.
+fn rank(mode: Mode, outlier: Outlier?) -> Int {
+  looseness = Int(Mode.intervals) - Int(mode)
+  if outlier is none { looseness } else { Mode.all.size + looseness }
+}
+
+fn relative_grade<T: Ordered>(pattern: Pattern<T>, stretch: [T], loosest: Mode) -> Grade? {
+  by_order = graded(:order, pattern.fit_order(stretch))
+  if loosest is not :directions { return by_order }
+  better(by_order, graded(:directions, pattern.fit_directions(stretch)))
+}
+
+fn integer_grade<T: Ordered + Integer>(pattern: Pattern<T>, stretch: [T], loosest: Mode) -> Grade? {
+  by_intervals = graded(:intervals, pattern.fit_intervals(stretch))
+  if loosest is :intervals { return by_intervals }
+  better(by_intervals, relative_grade(pattern, stretch, loosest))
+}
+
+fn graded(mode: Mode, fit: Fit?) -> Grade? { Grade { mode, outlier: (try fit).outlier } }
+
+fn better(one: Grade?, other: Grade?) -> Grade? {
+  a = one else return other
+  b = other else return one
+  if rank(a.mode, a.outlier) < rank(b.mode, b.outlier) { a } else { b }
 }
 
 fn check_example<T: Ordered>(example: [T]) {

@@ -1,6 +1,6 @@
 // Worked examples, which use the package as its callers do.
 
-import updown { Index, Occurrence, UnorderedValue }
+import updown { Index, Occurrence, Outlier, UnorderedValue }
 
 fn index_of(values: [Int]) -> Index<Int> { Index<Int>.new([values.list()]) }
 
@@ -101,4 +101,49 @@ test "unsigned and ranged integers have intervals too" {
 
   top = u64.max_value()
   expect starts(Index<u64>.new([[top, 0, 1]]).find_with_intervals([top - 1, top])) == [1]
+}
+
+fn outliers(found: [Occurrence]) -> List<Outlier?> { found.map(each => each.outlier) }
+
+test "a wrong note is named, wherever it is" {
+  tune: List<Int> = [0, 2, 4, 5, 7]
+  offset = each(0..5)
+  var played = tune.map(note => note + 60)
+  played[offset] += 20
+  index = index_of(played)
+  expect index.find_with_intervals(tune) == []
+  expect outliers(index.find_with_intervals(tune, allow_outlier: true)) == [Outlier { offset }]
+}
+
+test "two wrong values are too many" {
+  expect index_of([9, 2, 3, 4, 0]).find([1, 2, 3, 4, 5], :order, allow_outlier: true) == []
+}
+
+test "both are named when either of two values could be the outlier" {
+  found = index_of([1, 3, 2, 4]).find([1, 2, 3, 4], :order, allow_outlier: true)
+  expect outliers(found) == [Outlier { offset: 1, other_offset: 2 }]
+}
+
+test "a broken tie counts as an outlier" {
+  found = index_of([5, 8, 5, 9, 6]).find([1, 2, 1, 3, 1], :order, allow_outlier: true)
+  expect outliers(found) == [Outlier { offset: 4 }]
+}
+
+test "among directions, an outlier is one value that another could replace" {
+  index = Index<Int>.new([[5, 6, 1, 2], [5, 9, 6, 8], [1, 9, 0, 8]])
+  expect index.find([1, 2, 3, 4], :directions, allow_outlier: true).map(each => each.sequence)
+    == [1]
+
+  // A valley where the peak should be turns two steps around.
+  found = index_of([7, 6, 0, 2, 9]).find([2, 1, 5, 3, 4], :directions, allow_outlier: true)
+  expect found
+    == [Occurrence { sequence: 0, start: 0, mode: :directions, outlier: Outlier { offset: 2 } }]
+}
+
+test "an exact match in a loose mode ranks above a strict one with an outlier" {
+  index = Index<Int>.new([[0, 4, 2, 1], [0, 4, -1, 6], [0, 4, 2, 6]])
+  found = index.find_with_intervals([0, 4, 2, 6], :directions, allow_outlier: true)
+  expect found.map(each => (each.sequence, each.mode))
+    == [(2, :intervals), (1, :directions), (0, :intervals)]
+  expect outliers(found) == [none, none, Outlier { offset: 3 }]
 }

@@ -1,20 +1,20 @@
 // Compares the package with a slow model, which is written from the spec and has no index.
 
 import random
-import updown { Index, Mode, Occurrence, RelativeMode }
+import updown { Index, Mode, Occurrence, Outlier, RelativeMode }
 
-fn compares_alike(example: [Int], stretch: [Int], i: Int, j: Int) -> Bool {
+fn compares_alike(example: [i128], stretch: [i128], i: Int, j: Int) -> Bool {
   (example[i] < example[j]) == (stretch[i] < stretch[j])
     and (example[i] == example[j]) == (stretch[i] == stretch[j])
 }
 
-fn matches(example: [Int], stretch: [Int], mode: Mode) -> Bool {
+fn matches(example: [i128], stretch: [i128], mode: Mode) -> Bool {
   for i in 0..example.size {
     for j in 0..i {
       agrees = match mode {
         :directions => j != i - 1 or compares_alike(example, stretch, i, j)
         :order => compares_alike(example, stretch, i, j)
-        :intervals => i128(stretch[i]) - i128(example[i]) == i128(stretch[j]) - i128(example[j])
+        :intervals => stretch[i] - example[i] == stretch[j] - example[j]
       }
 
       if not agrees { return false }
@@ -24,15 +24,51 @@ fn matches(example: [Int], stretch: [Int], mode: Mode) -> Bool {
   true
 }
 
+// Whether some other value at the offset would make the stretch match. It tries every value that
+// could matter: each of the stretch's own, one on either side of those, and those that have the
+// example's intervals. Doubling everything first leaves room between any two values.
+fn can_mend(example: [i128], stretch: [i128], mode: Mode, offset: Int) -> Bool {
+  wanted = example.map(value => 2 * value)
+  doubled = stretch.map(value => 2 * value)
+  var mended = copy doubled
+  for at, value in doubled {
+    for replacement in [value - 1, value, value + 1, value + wanted[offset] - wanted[at]] {
+      mended[offset] = replacement
+      if matches(wanted, mended, mode) { return true }
+    }
+  }
+
+  false
+}
+
+fn blame(example: [i128], stretch: [i128], mode: Mode) -> Outlier? {
+  var offsets = List<Size>()
+  for offset in 0..example.size {
+    if can_mend(example, stretch, mode, offset) { offsets.push(offset) }
+  }
+
+  expect offsets.size <= 2
+  Outlier { offset: try offsets.first(), other_offset: offsets.get(1) }
+}
+
 // The modes are listed from the strictest to the loosest that's wanted.
-fn model(sequences: [List<Int>], example: [Int], modes: [Mode]) -> List<Occurrence> {
+fn model(
+  index: Index<Int>,
+  example: [Int],
+  modes: [Mode],
+  allow_outlier: Bool,
+) -> List<Occurrence> {
+  wanted = example.map(value => i128(value))
   var found = List<Occurrence>(), seen = Set<(Int, Int)>()
-  for mode in modes {
-    for sequence, values in sequences {
-      for start in 0..values.size - example.size + 1 {
-        if seen.has((sequence, start)) { continue }
-        if matches(example, values[start..start + example.size], mode) {
-          found.push(Occurrence { sequence, start, mode })
+  for exceptions in 0..=Int(allow_outlier) {
+    for mode in modes {
+      for sequence, values in index.sequences {
+        for start in 0..values.size - example.size + 1 {
+          if seen.has((sequence, start)) { continue }
+          stretch = values[start..start + example.size].map(value => i128(value))
+          outlier = if exceptions == 0 { none } else { blame(wanted, stretch, mode) }
+          if outlier is none and not matches(wanted, stretch, mode) { continue }
+          found.push(Occurrence { sequence, start, mode, outlier })
           seen.add((sequence, start))
         }
       }
@@ -43,13 +79,17 @@ fn model(sequences: [List<Int>], example: [Int], modes: [Mode]) -> List<Occurren
 }
 
 fn expect_agreement(index: Index<Int>, example: [Int]) {
-  sequences = index.sequences
-  expect index.find(example, :order) == model(sequences, example, [:order])
-  expect index.find(example, :directions) == model(sequences, example, [:order, :directions])
+  for allow_outlier in [false, true] {
+    expect index.find(example, :order, allow_outlier)
+      == model(index, example, [:order], allow_outlier)
+    expect index.find(example, :directions, allow_outlier)
+      == model(index, example, [:order, :directions], allow_outlier)
 
-  modes: List<Mode> = [:intervals, :order, :directions]
-  for at, mode in modes {
-    expect index.find_with_intervals(example, mode) == model(sequences, example, modes[..at + 1])
+    modes: List<Mode> = [:intervals, :order, :directions]
+    for at, mode in modes {
+      expect index.find_with_intervals(example, mode, allow_outlier)
+        == model(index, example, modes[..at + 1], allow_outlier)
+    }
   }
 }
 
@@ -107,7 +147,11 @@ fn stretched(value: Small) -> F64 { F64(value).exp() - 20.0 }
 test "an increasing transformation changes nothing" (values: List<Small>, example: List<Small>) {
   if example.is_empty() { return }
   mode: RelativeMode = each(:directions, :order)
-  plain = Index<Small>.new([values]).find(example, mode)
-  expect Index<F64>.new([values.map(stretched)]).find(example.map(v => F64(v)), mode) == plain
-  expect Index<Text>.new([values.map(v => "{v}")]).find(example.map(v => "x{v}"), mode) == plain
+  allow_outlier = each(false, true)
+  plain = Index<Small>.new([values]).find(example, mode, allow_outlier)
+  expect Index<F64>.new([values.map(stretched)]).find(example.map(v => F64(v)), mode, allow_outlier)
+    == plain
+  expect Index<Text>.new([values.map(v => "{v}")])
+      .find(example.map(v => "x{v}"), mode, allow_outlier)
+    == plain
 }
