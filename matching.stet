@@ -6,6 +6,9 @@
 
 import ./direction { direction }
 import ./integer { Integer }
+import ./rules {
+  compares_alike, is_ordered, same_directions, same_distance, same_intervals, same_order,
+}
 
 // The one value that keeps a stretch from matching. Offsets count from the stretch's start.
 pub data Outlier {
@@ -23,29 +26,37 @@ type Conflict = (Size, Size)
 
 // An example, prepared for comparing with many stretches.
 pub type Pattern<T: Ordered> {
-  example: [T],
-  allow_outlier: Bool,
+  pub readonly example: [T],
+  pub readonly allow_outlier: Bool,
   ascending: List<Int>,  // The example's offsets, from its lowest value to its highest.
 }
+  claim is_ordered(@example) and is_ascending(@example, @ascending)
 
 pub fn Pattern.new(example: [T], allow_outlier: Bool) -> Pattern<T> {
+  proved require is_ordered(example)
+
   Pattern { example, allow_outlier, ascending: example.sorted_indexes((a, b) => a < b) }
 }
 
 pub fn Pattern.fit_directions(self, stretch: [T]) -> Fit? {
   require stretch.size == @example.size
+  proved require is_ordered(stretch)
+  claim @is_right(result, left_out => same_directions(@example, stretch, left_out))
 
   fit(@allow_outlier, left_out => direction_conflict(@example, stretch, left_out))
 }
 
 pub fn Pattern.fit_order(self, stretch: [T]) -> Fit? {
   require stretch.size == @example.size
+  proved require is_ordered(stretch)
+  claim @is_right(result, left_out => same_order(@example, stretch, left_out))
 
   fit(@allow_outlier, left_out => @order_conflict(stretch, left_out))
 }
 
 pub fn Pattern.fit_intervals<T: Ordered + Integer>(self, stretch: [T]) -> Fit? {
   require stretch.size == @example.size
+  claim @is_right(result, left_out => same_intervals(@example, stretch, left_out))
 
   fit(@allow_outlier, left_out => interval_conflict(@example, stretch, left_out))
 }
@@ -67,6 +78,13 @@ fn fit(allow_outlier: Bool, find_conflict: fn(Size?) -> Conflict?) -> Fit? {
 
 fn direction_conflict<T: Ordered>(example: [T], stretch: [T], left_out: Size?) -> Conflict? {
   require stretch.size == example.size
+  proved require is_ordered(example), is_ordered(stretch)
+  claim (result is none) == same_directions(example, stretch, left_out)
+  claim if result is some((a, b)) {
+    a < b < example.size
+      and not compares_alike(example, stretch, a, b)
+      and (left_out is not none or b == a + 1)
+  }
 
   for at in 1..example.size {
     if left_out == at - 1 or left_out == at { continue }
@@ -85,9 +103,32 @@ fn direction_conflict<T: Ordered>(example: [T], stretch: [T], left_out: Size?) -
 // It's enough to compare each value with the next higher one, since order is transitive.
 fn Pattern.order_conflict(self, stretch: [T], left_out: Size?) -> Conflict? {
   require stretch.size == @example.size
+  proved require is_ordered(stretch)
+  claim (result is none) == same_order(@example, stretch, left_out)
+  claim if result is some((a, b)) {
+    a < stretch.size and b < stretch.size and a != b and not compares_alike(@example, stretch, a, b)
+  }
 
   var previous: Size? = none
-  for at in @ascending {
+  for rank, at in @ascending {
+    invariant if previous is some(lower) {
+      left_out != lower and (any k in 0..rank { @ascending[k] == lower }) and every k in 0..rank {
+        left_out == @ascending[k]
+          or (@example[@ascending[k]] <= @example[lower]
+            and compares_alike(@example, stretch, @ascending[k], lower))
+      }
+    } else {
+      every k in 0..rank { left_out == @ascending[k] }
+    }
+
+    invariant every i in 0..rank {
+      every j in 0..rank {
+        left_out == @ascending[i]
+          or left_out == @ascending[j]
+          or compares_alike(@example, stretch, @ascending[i], @ascending[j])
+      }
+    }
+
     if left_out == at { continue }
     if previous is some(lower) and not same_step(@example, stretch, lower, at) {
       return (lower, at)
@@ -101,6 +142,10 @@ fn Pattern.order_conflict(self, stretch: [T], left_out: Size?) -> Conflict? {
 
 fn interval_conflict<T: Integer>(example: [T], stretch: [T], left_out: Size?) -> Conflict? {
   require stretch.size == example.size
+  claim (result is none) == same_intervals(example, stretch, left_out)
+  claim if result is some((a, b)) {
+    a < b < example.size and not same_distance(example, stretch, a, b)
+  }
 
   first: Size = if left_out == 0 { 1 } else { 0 }
   for at in first + 1..example.size {
@@ -122,4 +167,34 @@ fn same_step<T: Ordered>(example: [T], stretch: [T], from: Int, to: Int) -> Bool
 fn is_turn<T: Ordered>(values: [T], at: Int) -> Bool {
   steps = (direction(values[at - 1], values[at]), direction(values[at], values[at + 1]))
   steps is (:up, :down) | (:down, :up)
+}
+
+// The claims above use these definitions, which are never compiled.
+
+// Whether a fit tells the whole truth about a stretch. It's exact just when the stretch matches as
+// it stands. Otherwise it names every offset that could be left out to make a match, and no other.
+pub spec fn Pattern.is_right(self, fit: Fit?, matches: fn(Size?) -> Bool) -> Bool {
+  match fit {
+    none => not matches(none)
+      and every offset in 0..@example.size { not (@allow_outlier and matches(offset)) }
+    some(Fit { outlier: none }) => matches(none)
+    some(Fit { outlier: some(outlier) }) => @allow_outlier
+      and not matches(none)
+      and outlier.offset < @example.size
+      and (if outlier.other_offset is some(other) { outlier.offset < other < @example.size })
+      and every offset in 0..@example.size {
+        matches(offset) == (offset == outlier.offset or outlier.other_offset == offset)
+      }
+  }
+}
+
+spec fn is_ascending<T: Exact + Ordered>(values: [T], offsets: [Int]) -> Bool {
+  offsets.size == values.size
+    and (every offset in offsets { 0 <= offset < values.size })
+    and (every offset in 0..values.size { offsets.has(offset) })
+    and every i in 0..offsets.size {
+      every j in 0..i {
+        offsets[j] != offsets[i] and values[offsets[j]] <= values[offsets[i]]
+      }
+    }
 }

@@ -6,6 +6,7 @@ pub module
 import ./direction_index { DirectionIndex }
 import ./integer { Integer }
 import ./matching { Fit, Pattern }
+import ./rules { is_ordered }
 
 // From the loosest to the strictest. A stretch that matches in one mode matches in those before it.
 pub type Mode =
@@ -50,6 +51,7 @@ BadExample is Shown {
 
 // Holds some sequences, ready for any number of searches.
 pub type Index<T: Ordered + Owned> { pub readonly sequences: List<List<T>>, places: DirectionIndex }
+  claim every values in @sequences { is_ordered(values) }
 
 pub fn Index.new(take sequences: List<List<T>>) -> Index<T> fails UnorderedValue {
   for sequence, values in sequences {
@@ -119,12 +121,16 @@ fn rank(mode: Mode, outlier: Outlier?) -> Int {
 }
 
 fn relative_grade<T: Ordered>(pattern: Pattern<T>, stretch: [T], loosest: Mode) -> Grade? {
+  proved require is_ordered(stretch)
+
   by_order = graded(:order, pattern.fit_order(stretch))
   if loosest is not :directions { return by_order }
   better(by_order, graded(:directions, pattern.fit_directions(stretch)))
 }
 
 fn integer_grade<T: Ordered + Integer>(pattern: Pattern<T>, stretch: [T], loosest: Mode) -> Grade? {
+  proved require is_ordered(stretch)
+
   by_intervals = graded(:intervals, pattern.fit_intervals(stretch))
   if loosest is :intervals { return by_intervals }
   better(by_intervals, relative_grade(pattern, stretch, loosest))

@@ -1,0 +1,52 @@
+// What it means to match, in the plainest terms. The claims are written in these definitions, which
+// are never compiled. In each, the stretch is as long as the example, and left_out is an offset
+// that isn't compared.
+
+import ./integer { Integer }
+
+// There's no NaN among the values.
+pub spec fn is_ordered<T: Exact + Ordered>(values: [T]) -> Bool {
+  every value in values { value == value }
+}
+
+pub spec fn compares_alike<T: Exact + Ordered>(example: [T], stretch: [T], i: Int, j: Int) -> Bool {
+  (stretch[i] < stretch[j]) == (example[i] < example[j])
+    and (stretch[i] == stretch[j]) == (example[i] == example[j])
+    and (stretch[i] > stretch[j]) == (example[i] > example[j])
+}
+
+pub spec fn same_order<T: Exact + Ordered>(example: [T], stretch: [T], left_out: Size?) -> Bool {
+  every i in 0..example.size {
+    every j in 0..example.size {
+      left_out == i or left_out == j or compares_alike(example, stretch, i, j)
+    }
+  }
+}
+
+// The step across a gap counts too, unless the example has a peak or a valley there.
+pub spec fn same_directions<T: Exact + Ordered>(
+  example: [T],
+  stretch: [T],
+  left_out: Size?,
+) -> Bool {
+  (every i in 1..example.size {
+    left_out == i - 1 or left_out == i or compares_alike(example, stretch, i - 1, i)
+  })
+    and if left_out is some(gap) and 0 < gap < example.size - 1 {
+      (example[gap - 1] < example[gap] and example[gap + 1] < example[gap])
+        or (example[gap] < example[gap - 1] and example[gap] < example[gap + 1])
+        or compares_alike(example, stretch, gap - 1, gap + 1)
+    }
+}
+
+pub spec fn same_distance<T: Integer>(example: [T], stretch: [T], i: Int, j: Int) -> Bool {
+  stretch[j].widened() - stretch[i].widened() == example[j].widened() - example[i].widened()
+}
+
+pub spec fn same_intervals<T: Integer>(example: [T], stretch: [T], left_out: Size?) -> Bool {
+  every i in 0..example.size {
+    every j in 0..example.size {
+      left_out == i or left_out == j or same_distance(example, stretch, i, j)
+    }
+  }
+}
