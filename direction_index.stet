@@ -5,6 +5,7 @@
 // side by side, and a binary search finds them.
 
 import ./direction { direction }
+import ./rules { same_directions }
 
 // A key has two bits for each step. A longer example is looked up by its first steps.
 const key_steps = 16
@@ -16,11 +17,24 @@ pub data Place { sequence: Size, start: Size }
 type Entry { key: u32, place: Place }
 
 pub type DirectionIndex { entries: List<Entry> }
+  claim @entries.sorted((a, b) => a.key < b.key)
 
 pub fn DirectionIndex.new<T: Ordered>(sequences: [List<T>]) -> DirectionIndex {
+  claim result.covers(sequences)
+
   var entries = List<Entry>()
   for sequence, values in sequences {
+    invariant every s in 0..sequence {
+      every at in 0..sequences[s].size { lists(entries, sequences, s, at) }
+    }
+
     for start, key in keys_of(values) {
+      invariant every s in 0..sequence {
+        every at in 0..sequences[s].size { lists(entries, sequences, s, at) }
+      }
+
+      invariant every at in 0..start { lists(entries, sequences, sequence, at) }
+
       entries.push(Entry { key, place: Place { sequence, start } })
     }
   }
@@ -38,19 +52,59 @@ pub fn DirectionIndex.candidates<T: Ordered>(
   allow_outlier: Bool = false,
 ) -> List<Place> {
   require not example.is_empty()
+  claim @has_all_like(result, example, allow_outlier)
 
   steps = min(example.size - 1, key_steps)
-  wanted = prefix(keys_of(example)[0], steps)
+  key = keys_of(example)[0]
+  wanted = prefix(key, steps)
   var places = List<Place>()
   @add_places(wanted, steps, edit places)
-  if allow_outlier {
-    for nearby in nearby_prefixes(wanted, steps) { @add_places(nearby, steps, edit places) }
+  if not allow_outlier {
+    prove every entry in @entries {
+      if spells(entry.key, example, 0, none) { prefix(entry.key, steps) == wanted }
+    } by {
+      same_steps_same_prefix(entry.key, key, steps)
+    }
+
+    return places
+  }
+
+  nearby = nearby_prefixes(wanted, steps)
+  for at, other in nearby {
+    invariant every entry in @entries {
+      if prefix(entry.key, steps) == wanted or nearby[..at].has(prefix(entry.key, steps)) {
+        places.has(entry.place)
+      }
+    }
+
+    @add_places(other, steps, edit places)
+  }
+
+  prove every entry in @entries {
+    every left_out: Size? {
+      if spells(entry.key, example, 0, left_out) {
+        prefix(entry.key, steps) == wanted or nearby.has(prefix(entry.key, steps))
+      }
+    }
+  } by {
+    outlier_prefix_is_nearby(entry.key, key, steps, left_out else 0, nearby)
   }
 
   places
 }
 
 fn DirectionIndex.add_places(self, wanted: u64, steps: StepCount, edit places: List<Place>) {
+  claim every place in old places { places.has(place) }
+  claim every entry in @entries {
+    if prefix(entry.key, steps) == wanted { places.has(entry.place) }
+  }
+
+  prove every a: u32 {
+    every b: u32 {
+      if a <= b { prefix(a, steps) <= prefix(b, steps) }
+    }
+  }
+
   from = @entries.partition_point(entry => prefix(entry.key, steps) < wanted)
   to = @entries.partition_point(entry => prefix(entry.key, steps) <= wanted)
   for entry in @entries[from..to] { places.push(entry.place) }
@@ -59,26 +113,180 @@ fn DirectionIndex.add_places(self, wanted: u64, steps: StepCount, edit places: L
 // Returns the prefixes that differ from the wanted one in one step, or in two that are adjacent.
 // Each is listed once, under the last step in which it differs.
 fn nearby_prefixes(wanted: u64, steps: StepCount) -> List<u64> {
+  claim has_nearby(result, wanted, steps)
+
   var nearby = List<u64>()
   for from_end in 0..steps {
     for flips in 1..16 {
-      if flips % 4 != 0 { nearby.push(wanted ^ (u64(flips) << (2 * from_end))) }
+      if flips % 4 != 0 { nearby.push(flipped(wanted, flips, from_end)) }
     }
   }
 
   nearby
 }
 
+fn flipped(wanted: u64, flips: Int, from_end: Int) -> u64 {
+  require 0 <= flips < 16, 0 <= from_end < key_steps
+
+  wanted ^ (u64(flips) << (2 * from_end))
+}
+
 // Returns the key of each position. Steps past the last value are left as zeros.
 fn keys_of<T: Ordered>(values: [T]) -> List<u32> {
+  claim result.size == values.size
+  claim every start in 0..values.size { spells(result[start], values, start, none) }
+
   var keys = List.filled(values.size, u32(0))
   for at in reverse 1..values.size {
+    invariant every start in max(at - 1, 0)..values.size {
+      spells(keys[start], values, start, none)
+    }
+
     code = u32(Int(direction(values[at - 1], values[at])))
-    keys[at - 1] = (code << (2 * key_steps - 2)) | (keys[at] >> 2)
+    keys[at - 1] = with_first_step(code, keys[at])
   }
 
   keys
 }
 
+// Puts a step in front of a key's, and drops the last of those.
+fn with_first_step(code: u32, key: u32) -> u32 {
+  require code < 4
+  claim step_in(result, 0) == code
+  claim every step in 1..key_steps { step_in(result, step) == step_in(key, step - 1) }
+
+  (code << (2 * key_steps - 2)) | (key >> 2)
+}
+
 // The first steps of a key, as a number.
 fn prefix(key: u32, steps: StepCount) -> u64 { u64(key) >> (2 * (key_steps - steps)) }
+
+// The claims above use these definitions, which are never compiled.
+
+// Every place in the sequences has an entry with the right key.
+pub spec fn DirectionIndex.covers<T: Ordered>(self, sequences: [List<T>]) -> Bool {
+  every sequence in 0..sequences.size {
+    every start in 0..sequences[sequence].size { lists(@entries, sequences, sequence, start) }
+  }
+}
+
+// The places include those of all the entries whose keys could be the example's.
+pub spec fn DirectionIndex.has_all_like<T: Ordered>(
+  self,
+  places: [Place],
+  example: [T],
+  allow_outlier: Bool,
+) -> Bool {
+  every entry in @entries {
+    every left_out: Size? {
+      if (allow_outlier or left_out is none) and spells(entry.key, example, 0, left_out) {
+        places.has(entry.place)
+      }
+    }
+  }
+}
+
+// A stretch that has the example's directions is among the candidates.
+pub proof fn match_is_a_candidate<T: Ordered>(
+  index: DirectionIndex,
+  sequences: [List<T>],
+  candidates: [Place],
+  example: [T],
+  allow_outlier: Bool,
+  place: Place,
+  left_out: Size?,
+) {
+  require index.covers(sequences), index.has_all_like(candidates, example, allow_outlier)
+  require not example.is_empty(), allow_outlier or left_out is none
+  require place.sequence < sequences.size,
+    place.start + example.size <= sequences[place.sequence].size
+  require same_directions(
+    example,
+    sequences[place.sequence][place.start..place.start + example.size],
+    left_out,
+  )
+  claim candidates.has(place)
+
+  values = sequences[place.sequence]
+  prove lists(index.entries, sequences, place.sequence, place.start)
+  prove every entry in index.entries {
+    if spells(entry.key, values, place.start, none) { spells(entry.key, example, 0, left_out) }
+  }
+}
+
+spec fn lists<T: Ordered>(
+  entries: [Entry],
+  sequences: [List<T>],
+  sequence: Int,
+  start: Int,
+) -> Bool {
+  any entry in entries {
+    entry.place.sequence == sequence
+      and entry.place.start == start
+      and spells(entry.key, sequences[sequence], start, none)
+  }
+}
+
+// The key has the steps that follow a start, apart from those that touch the offset left out.
+spec fn spells<T: Ordered>(key: u32, values: [T], start: Int, left_out: Size?) -> Bool {
+  every step in 0..key_steps {
+    start + step + 1 >= values.size
+      or left_out == step
+      or left_out == step + 1
+      or step_in(key, step) == Int(direction(values[start + step], values[start + step + 1]))
+  }
+}
+
+spec fn step_in(key: u32, step: Int) -> u32 { (key >> (2 * (key_steps - 1 - step))) & 3 }
+
+proof fn same_steps_same_prefix(a: u32, b: u32, steps: StepCount) {
+  require every step in 0..key_steps { step >= steps or step_in(a, step) == step_in(b, step) }
+  claim prefix(a, steps) == prefix(b, steps)
+}
+
+proof fn outlier_prefix_is_nearby(a: u32, b: u32, steps: StepCount, offset: Size, nearby: [u64]) {
+  require every step in 0..key_steps {
+    step >= steps or step == offset or step + 1 == offset or step_in(a, step) == step_in(b, step)
+  }
+
+  require has_nearby(nearby, prefix(b, steps), steps)
+  claim prefix(a, steps) == prefix(b, steps) or nearby.has(prefix(a, steps))
+
+  prove every step in 0..key_steps { step_in(a ^ b, step) == step_in(a, step) ^ step_in(b, step) }
+  prove prefix(a, steps) == prefix(b, steps) ^ prefix(a ^ b, steps) by { cases steps }
+
+  change = prefix(a ^ b, steps)
+  if offset > steps {
+    same_steps_same_prefix(a, b, steps)
+  } else if change != 0 {
+    changes_are_adjacent(a ^ b, steps, offset)
+    from_end = last_change(a ^ b, steps, offset)
+    flips = Int(change >> (2 * from_end))
+    prove nearby.has(flipped(prefix(b, steps), flips, from_end))
+  }
+}
+
+// How far the last changed step is from the end of the prefix.
+spec fn last_change(changes: u32, steps: Int, offset: Int) -> Int {
+  if offset < steps and step_in(changes, offset) != 0 { steps - 1 - offset } else { steps - offset }
+}
+
+proof fn changes_are_adjacent(changes: u32, steps: StepCount, offset: StepCount) {
+  require offset <= steps, prefix(changes, steps) != 0
+  require every step in 0..key_steps {
+    step >= steps or step == offset or step + 1 == offset or step_in(changes, step) == 0
+  }
+
+  spec from_end = last_change(changes, steps, offset)
+  spec flips = prefix(changes, steps) >> (2 * from_end)
+  claim 0 <= from_end < steps
+  claim flips < 16 and flips % 4 != 0 and flips << (2 * from_end) == prefix(changes, steps)
+}
+
+spec fn has_nearby(nearby: [u64], wanted: u64, steps: StepCount) -> Bool {
+  every from_end in 0..steps {
+    every flips in 1..16 {
+      if flips % 4 != 0 { nearby.has(flipped(wanted, flips, from_end)) }
+    }
+  }
+}
