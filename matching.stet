@@ -171,21 +171,29 @@ fn is_turn<T: Ordered>(values: [T], at: Int) -> Bool {
 
 // The claims above use these definitions, which are never compiled.
 
-// Whether a fit tells the whole truth about a stretch. It's exact just when the stretch matches as
-// it stands. Otherwise it names every offset that could be left out to make a match, and no other.
+pub spec fn Pattern.allows(self, left_out: Size?) -> Bool { @allow_outlier or left_out is none }
+
+// Whether a fit tells the whole truth about a stretch.
 pub spec fn Pattern.is_right(self, fit: Fit?, matches: fn(Size?) -> Bool) -> Bool {
-  match fit {
-    none => not matches(none)
-      and every offset in 0..@example.size { not (@allow_outlier and matches(offset)) }
-    some(Fit { outlier: none }) => matches(none)
-    some(Fit { outlier: some(outlier) }) => @allow_outlier
-      and not matches(none)
-      and outlier.offset < @example.size
-      and (if outlier.other_offset is some(other) { outlier.offset < other < @example.size })
-      and every offset in 0..@example.size {
-        matches(offset) == (offset == outlier.offset or outlier.other_offset == offset)
-      }
+  if fit is some(Fit { outlier }) {
+    (@allow_outlier or outlier is none) and blames_rightly(outlier, @example.size, matches)
+  } else {
+    every left_out: Size? {
+      if @allows(left_out) { not matches(left_out) }
+    }
   }
+}
+
+// There's no outlier just when the stretch matches as it stands. Otherwise it names every offset
+// that could be left out to make a match, and no other.
+pub spec fn blames_rightly(outlier: Outlier?, size: Size, matches: fn(Size?) -> Bool) -> Bool {
+  blamed = outlier else return matches(none)
+  not matches(none)
+    and blamed.offset < size
+    and (if blamed.other_offset is some(other) { blamed.offset < other < size })
+    and every offset in 0..size {
+      matches(offset) == (blamed.offset == offset or blamed.other_offset == offset)
+    }
 }
 
 spec fn is_ascending<T: Exact + Ordered>(values: [T], offsets: [Int]) -> Bool {

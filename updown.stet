@@ -3,10 +3,13 @@
 
 pub module
 
-import ./direction_index { DirectionIndex }
+import ./direction_index { DirectionIndex, Place, match_is_a_candidate }
+import ./guarantees {
+  accepts_integers, accepts_relative, all_are_right, is_ranked, is_strictest, none_is_missed,
+}
 import ./integer { Integer }
 import ./matching { Fit, Pattern }
-import ./rules { is_ordered }
+import ./rules { is_ordered, same_directions }
 
 // From the loosest to the strictest. A stretch that matches in one mode matches in those before it.
 pub type Mode =
@@ -52,8 +55,12 @@ BadExample is Shown {
 // Holds some sequences, ready for any number of searches.
 pub type Index<T: Ordered + Owned> { pub readonly sequences: List<List<T>>, places: DirectionIndex }
   claim every values in @sequences { is_ordered(values) }
+  claim @places.covers(@sequences)
 
 pub fn Index.new(take sequences: List<List<T>>) -> Index<T> fails UnorderedValue {
+  claim succeeds == every values in old sequences { is_ordered(values) }
+  claim if succeeds { identical(result.sequences, old sequences) }
+
   for sequence, values in sequences {
     if find_unordered(values) is some(position) { fail UnorderedValue { sequence, position } }
   }
@@ -75,10 +82,33 @@ pub fn Index.find(
   mode: RelativeMode,
   allow_outlier: Bool = false,
 ) -> List<Occurrence> fails BadExample {
+  claim succeeds == (not example.is_empty() and is_ordered(example))
+  claim if succeeds {
+    all_are_right(
+      result,
+      @sequences,
+      example.size,
+      allow_outlier,
+      (stretch, each, left_out) => accepts_relative(example, mode, stretch, each, left_out),
+    )
+  }
+
+  claim if succeeds {
+    none_is_missed(
+      result,
+      @sequences,
+      example.size,
+      allow_outlier,
+      (stretch, each, left_out) => accepts_relative(example, mode, stretch, each, left_out),
+    )
+  }
+
+  claim if succeeds { is_ranked(result) }
+
   check_example(example)
 
   pattern = Pattern.new(example, allow_outlier)
-  @search(example, allow_outlier, stretch => relative_grade(pattern, stretch, mode))
+  @search(pattern, (prepared, stretch) => relative_grade(prepared, stretch, mode))
 }
 
 // Like find, but for integers. A stretch with the example's exact intervals ranks above those that
@@ -89,29 +119,98 @@ pub fn Index.find_with_intervals<T: Ordered + Owned + Integer>(
   mode: Mode = :intervals,
   allow_outlier: Bool = false,
 ) -> List<Occurrence> fails BadExample {
+  claim succeeds == (not example.is_empty() and is_ordered(example))
+  claim if succeeds {
+    all_are_right(
+      result,
+      @sequences,
+      example.size,
+      allow_outlier,
+      (stretch, each, left_out) => accepts_integers(example, mode, stretch, each, left_out),
+    )
+  }
+
+  claim if succeeds {
+    none_is_missed(
+      result,
+      @sequences,
+      example.size,
+      allow_outlier,
+      (stretch, each, left_out) => accepts_integers(example, mode, stretch, each, left_out),
+    )
+  }
+
+  claim if succeeds { is_ranked(result) }
+
   check_example(example)
 
   pattern = Pattern.new(example, allow_outlier)
-  @search(example, allow_outlier, stretch => integer_grade(pattern, stretch, mode))
+  @search(pattern, (prepared, stretch) => integer_grade(prepared, stretch, mode))
 }
 
 // Verifies each place that the index proposes, and ranks those that pass.
 fn Index.search(
   self,
-  example: [T],
-  allow_outlier: Bool,
-  verify: fn([T]) -> Grade?,
+  pattern: Pattern<T>,
+  verify: fn(Pattern<T>, [T]) -> Grade?,
 ) -> List<Occurrence> {
+  require not pattern.example.is_empty()
+  claim every each in result { @is_verified(each, pattern, verify) }
+  claim every place: Place {
+    every left_out: Size? {
+      if @has_directions(place, pattern, left_out) { @is_settled(place, result, pattern, verify) }
+    }
+  }
+
+  claim is_ranked(result)
+
+  candidates = @candidates(pattern)
   var found = List<Occurrence>()
-  for place in @places.candidates(example, allow_outlier) {
-    values = @sequences[place.sequence]
-    stretch = values.slice(place.start, place.start + example.size) else continue
-    Grade { mode, outlier } = verify(stretch) else continue
+  for at, place in candidates {
+    invariant every each in found { @is_verified(each, pattern, verify) }
+    invariant every done in candidates[..at] { @is_settled(done, found, pattern, verify) }
+
+    Grade { mode, outlier } = verify(pattern, @stretch(place, pattern)) else continue
     found.push(Occurrence { sequence: place.sequence, start: place.start, mode, outlier })
   }
 
   found.sort_by(each => (rank(each.mode, each.outlier), each.sequence, each.start))
   found
+}
+
+fn Index.candidates(self, pattern: Pattern<T>) -> List<Place> {
+  require not pattern.example.is_empty()
+  claim every place in result { @has_room(place, pattern) }
+  claim every place: Place {
+    every left_out: Size? {
+      if @has_directions(place, pattern, left_out) { result.has(place) }
+    }
+  }
+
+  var places = @places.candidates(pattern.example, pattern.allow_outlier)
+  prove every place: Place {
+    every left_out: Size? {
+      if @has_directions(place, pattern, left_out) { places.has(place) }
+    }
+  } by {
+    match_is_a_candidate(
+      @places, @sequences, places, pattern.example, pattern.allow_outlier, place, left_out,
+    )
+  }
+
+  places.retain(place => @has_room(place, pattern))
+  places
+}
+
+fn Index.has_room(self, place: Place, pattern: Pattern<T>) -> Bool {
+  place.sequence < @sequences.size
+    and place.start + pattern.example.size <= @sequences[place.sequence].size
+}
+
+fn Index.stretch(self, place: Place, pattern: Pattern<T>) -> [T] {
+  require @has_room(place, pattern)
+
+  @sequences[place.sequence][place.start..place.start + pattern.example.size]
 }
 
 // The strictest rank is 0.
@@ -120,8 +219,14 @@ fn rank(mode: Mode, outlier: Outlier?) -> Int {
   if outlier is none { looseness } else { Mode.all.size + looseness }
 }
 
-fn relative_grade<T: Ordered>(pattern: Pattern<T>, stretch: [T], loosest: Mode) -> Grade? {
+fn relative_grade<T: Ordered>(pattern: Pattern<T>, stretch: [T], loosest: RelativeMode) -> Grade? {
+  require stretch.size == pattern.example.size
   proved require is_ordered(stretch)
+  claim is_right_grade(
+    result,
+    pattern,
+    (mode, left_out) => accepts_relative(pattern.example, loosest, stretch, mode, left_out),
+  )
 
   by_order = graded(:order, pattern.fit_order(stretch))
   if loosest is not :directions { return by_order }
@@ -129,7 +234,13 @@ fn relative_grade<T: Ordered>(pattern: Pattern<T>, stretch: [T], loosest: Mode) 
 }
 
 fn integer_grade<T: Ordered + Integer>(pattern: Pattern<T>, stretch: [T], loosest: Mode) -> Grade? {
+  require stretch.size == pattern.example.size
   proved require is_ordered(stretch)
+  claim is_right_grade(
+    result,
+    pattern,
+    (mode, left_out) => accepts_integers(pattern.example, loosest, stretch, mode, left_out),
+  )
 
   by_intervals = graded(:intervals, pattern.fit_intervals(stretch))
   if loosest is :intervals { return by_intervals }
@@ -145,8 +256,61 @@ fn better(one: Grade?, other: Grade?) -> Grade? {
 }
 
 fn check_example<T: Ordered>(example: [T]) {
+  claim succeeds == (not example.is_empty() and is_ordered(example))
+
   if example.is_empty() { fail BadExample.empty }
   if find_unordered(example) is some(position) { fail BadExample.unordered_value(position) }
 }
 
 fn find_unordered<T: Ordered>(values: [T]) -> Size? { values.find_where(value => value != value) }
+
+// The claims above use these definitions, which are never compiled.
+
+spec fn Index.has_directions(self, place: Place, pattern: Pattern<T>, left_out: Size?) -> Bool {
+  @has_room(place, pattern)
+    and pattern.allows(left_out)
+    and same_directions(pattern.example, @stretch(place, pattern), left_out)
+}
+
+spec fn Index.is_verified(
+  self,
+  found: Occurrence,
+  pattern: Pattern<T>,
+  verify: fn(Pattern<T>, [T]) -> Grade?,
+) -> Bool {
+  place = Place { sequence: found.sequence, start: found.start }
+  @has_room(place, pattern)
+    and verify(pattern, @stretch(place, pattern))
+      == Grade { mode: found.mode, outlier: found.outlier }
+}
+
+// If the stretch at this place passes, it's among those that were found.
+spec fn Index.is_settled(
+  self,
+  place: Place,
+  found: [Occurrence],
+  pattern: Pattern<T>,
+  verify: fn(Pattern<T>, [T]) -> Grade?,
+) -> Bool {
+  if @has_room(place, pattern) and verify(pattern, @stretch(place, pattern)) is not none {
+    any each in found {
+      each.sequence == place.sequence and each.start == place.start
+    }
+  }
+}
+
+spec fn is_right_grade<T: Ordered>(
+  grade: Grade?,
+  pattern: Pattern<T>,
+  accepts: fn(Mode, Size?) -> Bool,
+) -> Bool {
+  if grade is some(Grade { mode, outlier }) {
+    is_strictest(mode, outlier, pattern.example.size, pattern.allow_outlier, accepts)
+  } else {
+    every mode: Mode {
+      every left_out: Size? {
+        if pattern.allows(left_out) { not accepts(mode, left_out) }
+      }
+    }
+  }
+}
