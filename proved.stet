@@ -1,12 +1,178 @@
-// This file is only here for its proofs. Generic code is proved for the types that it's used with.
+// This file is only here for its proofs. It has laws about whole searches, worded from the caller's
+// side. Generic code is proved for the types that it's used with, so it also names those types.
 
-import ./updown { Index, Mode, Occurrence }
+import ./direction_index { Place }
+import ./guarantees { accepts_relative, is_strictest }
+import ./rules { same_directions, same_order }
+import ./updown { Index, Mode, Occurrence, RelativeMode }
 
-pub fn search_ints(
+pub fn search_floats(
+  index: Index<F64>,
+  example: [F64],
+  mode: RelativeMode,
+  allow_outlier: Bool,
+) -> List<Occurrence> {
+  index.find(example, mode, allow_outlier)
+}
+
+// In order mode, equal values match only equal values.
+pub fn ties_match_only_ties(index: Index<Int>, example: [Int]) -> List<Occurrence> {
+  claim if succeeds {
+    every each in result {
+      every i in 0..example.size {
+        every j in 0..example.size {
+          (example[i] == example[j])
+            == (index.sequences[each.sequence][each.start + i]
+              == index.sequences[each.sequence][each.start + j])
+        }
+      }
+    }
+  }
+
+  index.find(example, :order)
+}
+
+// Whatever is said to have the example's intervals is the example with one number added.
+pub fn intervals_are_exact(
   index: Index<Int>,
   example: [Int],
   mode: Mode,
   allow_outlier: Bool,
 ) -> List<Occurrence> {
+  claim if succeeds {
+    every each in result {
+      if each.mode is :intervals and each.outlier is none {
+        every i in 0..example.size {
+          index.sequences[each.sequence][each.start + i] - example[i]
+            == index.sequences[each.sequence][each.start] - example[0]
+        }
+      }
+    }
+  }
+
   index.find_with_intervals(example, mode, allow_outlier)
+}
+
+// One list is a strictly increasing transformation of the other. This holds both ways round.
+spec fn is_transformed(before: [Int], after: [Int]) -> Bool {
+  after.size == before.size and every i in 0..before.size {
+    every j in 0..before.size { (after[i] < after[j]) == (before[i] < before[j]) }
+  }
+}
+
+// Transforming the sequences, the example or both changes no occurrence. Each may be transformed in
+// its own way.
+pub fn transforming_changes_nothing(
+  index: Index<Int>,
+  example: [Int],
+  other_index: Index<Int>,
+  other_example: [Int],
+  mode: RelativeMode,
+  allow_outlier: Bool,
+) -> (List<Occurrence>, List<Occurrence>) {
+  proved require is_transformed(example, other_example)
+  proved require other_index.sequences.size == index.sequences.size
+  proved require every at, values in index.sequences {
+    is_transformed(values, other_index.sequences[at])
+  }
+
+  claim if succeeds {
+    every each in result.0 { result.1.has(each) }
+  }
+
+  before = index.find(example, mode, allow_outlier)
+  after = other_index.find(other_example, mode, allow_outlier)
+  prove every each in before { after.has(each) } by {
+    size = example.size
+    stretch = index.sequences[each.sequence][each.start..each.start + size]
+    other_stretch = other_index.sequences[each.sequence][each.start..each.start + size]
+    same_matches(example, stretch, other_example, other_stretch)
+    place = Place { sequence: each.sequence, start: each.start }
+    prove accepts_relative(
+      other_example,
+      mode,
+      other_index.sequences[place.sequence][place.start..place.start + size],
+      each.mode,
+      each.outlier?.offset,
+    )
+    prove any other in after {
+      other.sequence == place.sequence and other.start == place.start
+    }
+
+    prove every other in after {
+      if other.sequence == each.sequence and other.start == each.start { other == each }
+    } by {
+      one_description(
+        each, other, example, stretch, other_example, other_stretch, mode, allow_outlier,
+      )
+    }
+  }
+
+  (before, after)
+}
+
+proof fn same_matches(example: [Int], stretch: [Int], other_example: [Int], other_stretch: [Int]) {
+  require stretch.size == example.size
+  require is_transformed(example, other_example), is_transformed(stretch, other_stretch)
+  claim every left_out: Size? {
+    same_order(example, stretch, left_out) == same_order(other_example, other_stretch, left_out)
+  }
+
+  claim every left_out: Size? {
+    same_directions(example, stretch, left_out)
+      == same_directions(other_example, other_stretch, left_out)
+  }
+}
+
+proof fn one_description(
+  a: Occurrence,
+  b: Occurrence,
+  example: [Int],
+  stretch: [Int],
+  other_example: [Int],
+  other_stretch: [Int],
+  loosest: Mode,
+  allow_outlier: Bool,
+) {
+  require stretch.size == example.size
+  require is_transformed(example, other_example), is_transformed(stretch, other_stretch)
+  require is_strictest(
+    a.mode,
+    a.outlier,
+    example.size,
+    allow_outlier,
+    (mode, left_out) => accepts_relative(example, loosest, stretch, mode, left_out),
+  )
+  require is_strictest(
+    b.mode,
+    b.outlier,
+    other_example.size,
+    allow_outlier,
+    (mode, left_out) => accepts_relative(other_example, loosest, other_stretch, mode, left_out),
+  )
+  claim a.mode == b.mode and a.outlier == b.outlier
+
+  same_matches(example, stretch, other_example, other_stretch)
+  prove every mode: Mode {
+    every left_out: Size? {
+      accepts_relative(example, loosest, stretch, mode, left_out)
+        == accepts_relative(other_example, loosest, other_stretch, mode, left_out)
+    }
+  }
+
+  prove accepts_relative(example, loosest, stretch, a.mode, a.outlier?.offset)
+  prove accepts_relative(example, loosest, stretch, b.mode, b.outlier?.offset)
+  prove (a.outlier is none) == (b.outlier is none)
+  prove a.mode == b.mode
+  if a.outlier is some(one) and b.outlier is some(other) {
+    prove if one.other_offset is some(offset) {
+      accepts_relative(example, loosest, stretch, a.mode, offset)
+    }
+
+    prove if other.other_offset is some(offset) {
+      accepts_relative(example, loosest, stretch, a.mode, offset)
+    }
+
+    prove one.offset == other.offset
+  }
 }
