@@ -29,12 +29,6 @@ pub fn DirectionIndex.new<T: Ordered>(sequences: [List<T>]) -> DirectionIndex {
     }
 
     for start, key in keys_of(values) {
-      invariant every s in 0..sequence {
-        every at in 0..sequences[s].size { lists(entries, sequences, s, at) }
-      }
-
-      invariant every at in 0..start { lists(entries, sequences, sequence, at) }
-
       entries.push(Entry { key, place: Place { sequence, start } })
     }
   }
@@ -62,8 +56,6 @@ pub fn DirectionIndex.candidates<T: Ordered>(
   if not allow_outlier {
     prove every entry in @entries {
       if spells(entry.key, example, 0, none) { prefix(entry.key, steps) == wanted }
-    } by {
-      same_steps_same_prefix(entry.key, key, steps)
     }
 
     return places
@@ -138,10 +130,6 @@ fn keys_of<T: Ordered>(values: [T]) -> List<u32> {
 
   var keys = List.filled(values.size, u32(0))
   for at in reverse 1..values.size {
-    invariant every start in max(at - 1, 0)..values.size {
-      spells(keys[start], values, start, none)
-    }
-
     code = u32(Int(direction(values[at - 1], values[at])))
     keys[at - 1] = with_first_step(code, keys[at])
   }
@@ -207,11 +195,7 @@ pub proof fn match_is_a_candidate<T: Ordered>(
   )
   claim candidates.has(place)
 
-  values = sequences[place.sequence]
   prove lists(index.entries, sequences, place.sequence, place.start)
-  prove every entry in index.entries {
-    if spells(entry.key, values, place.start, none) { spells(entry.key, example, 0, left_out) }
-  }
 }
 
 spec fn lists<T: Ordered>(
@@ -252,8 +236,7 @@ proof fn outlier_prefix_is_nearby(a: u32, b: u32, steps: StepCount, offset: Size
   require has_nearby(nearby, prefix(b, steps), steps)
   claim prefix(a, steps) == prefix(b, steps) or nearby.has(prefix(a, steps))
 
-  prove every step in 0..key_steps { step_in(a ^ b, step) == step_in(a, step) ^ step_in(b, step) }
-  prove prefix(a, steps) == prefix(b, steps) ^ prefix(a ^ b, steps) by { cases steps }
+  prove prefix(a, steps) == prefix(b, steps) ^ prefix(a ^ b, steps)
 
   change = prefix(a ^ b, steps)
   if offset > steps {

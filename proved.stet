@@ -95,9 +95,6 @@ pub fn transforming_changes_nothing(
       each.mode,
       each.outlier?.offset,
     )
-    prove any other in after {
-      other.sequence == place.sequence and other.start == place.start
-    }
 
     prove every other in after {
       if other.sequence == each.sequence and other.start == each.start { other == each }
@@ -162,7 +159,6 @@ proof fn one_description(
 
   prove accepts_relative(example, loosest, stretch, a.mode, a.outlier?.offset)
   prove accepts_relative(example, loosest, stretch, b.mode, b.outlier?.offset)
-  prove (a.outlier is none) == (b.outlier is none)
   prove a.mode == b.mode
   if a.outlier is some(one) and b.outlier is some(other) {
     prove if one.other_offset is some(offset) {
@@ -172,7 +168,5 @@ proof fn one_description(
     prove if other.other_offset is some(offset) {
       accepts_relative(example, loosest, stretch, a.mode, offset)
     }
-
-    prove one.offset == other.offset
   }
 }

@@ -164,12 +164,8 @@ fn Index.search(
 
   claim is_ranked(result)
 
-  candidates = @candidates(pattern)
   var found = List<Occurrence>()
-  for at, place in candidates {
-    invariant every each in found { @is_verified(each, pattern, verify) }
-    invariant every done in candidates[..at] { @is_settled(done, found, pattern, verify) }
-
+  for place in @candidates(pattern) {
     Grade { mode, outlier } = verify(pattern, @stretch(place, pattern)) else continue
     found.push(Occurrence { sequence: place.sequence, start: place.start, mode, outlier })
   }
