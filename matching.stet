@@ -150,21 +150,23 @@ fn interval_conflict<T: Integer>(example: [T], stretch: [T], left_out: Size?) ->
   first: Size = if left_out == 0 { 1 } else { 0 }
   for at in first + 1..example.size {
     if left_out == at { continue }
-    if interval(stretch, first, at) != interval(example, first, at) { return (first, at) }
+    if stretch[first].interval_to(stretch[at]) != example[first].interval_to(example[at]) {
+      return (first, at)
+    }
   }
 
   none
 }
 
-fn interval<T: Integer>(values: [T], from: Int, to: Int) -> i128 {
-  values[to].widened() - values[from].widened()
-}
+fn same_step<T: Ordered>(example: [T], stretch: [T], from: Size, to: Size) -> Bool {
+  require stretch.size == example.size, from < example.size, to < example.size
 
-fn same_step<T: Ordered>(example: [T], stretch: [T], from: Int, to: Int) -> Bool {
   direction(stretch[from], stretch[to]) == direction(example[from], example[to])
 }
 
-fn is_turn<T: Ordered>(values: [T], at: Int) -> Bool {
+fn is_turn<T: Ordered>(values: [T], at: Size) -> Bool {
+  require 0 < at < values.size - 1
+
   steps = (direction(values[at - 1], values[at]), direction(values[at], values[at + 1]))
   steps is (:up, :down) | (:down, :up)
 }

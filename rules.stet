@@ -40,7 +40,7 @@ pub spec fn same_directions<T: Exact + Ordered>(
 }
 
 pub spec fn same_distance<T: Integer>(example: [T], stretch: [T], i: Int, j: Int) -> Bool {
-  stretch[j].widened() - stretch[i].widened() == example[j].widened() - example[i].widened()
+  stretch[j].number() - stretch[i].number() == example[j].number() - example[i].number()
 }
 
 pub spec fn same_intervals<T: Integer>(example: [T], stretch: [T], left_out: Size?) -> Bool {
@@ -48,5 +48,21 @@ pub spec fn same_intervals<T: Integer>(example: [T], stretch: [T], left_out: Siz
     every j in 0..example.size {
       left_out == i or left_out == j or same_distance(example, stretch, i, j)
     }
+  }
+}
+
+// This is why the index of directions serves a search for intervals too.
+pub proof fn intervals_imply_order<T: Integer>(example: [T], stretch: [T], left_out: Size?) {
+  require stretch.size == example.size, same_intervals(example, stretch, left_out)
+
+  about same_intervals(example, stretch, left_out)
+  claim same_order(example, stretch, left_out)
+
+  prove every i in 0..example.size {
+    every j in 0..example.size {
+      if same_distance(example, stretch, i, j) { compares_alike(example, stretch, i, j) }
+    }
+  } by {
+    prove stretch[i].interval_to(stretch[j]) == example[i].interval_to(example[j])
   }
 }

@@ -3,6 +3,8 @@
 
 pub module
 
+must not panic
+
 import ./direction_index { DirectionIndex, Place, match_is_a_candidate }
 import ./guarantees {
   accepts_integers, accepts_relative, all_are_right, is_ranked, is_strictest, none_is_missed,
@@ -164,8 +166,12 @@ fn Index.search(
 
   claim is_ranked(result)
 
+  candidates = @candidates(pattern)
   var found = List<Occurrence>()
-  for place in @candidates(pattern) {
+  for at, place in candidates {
+    invariant every each in found { @is_verified(each, pattern, verify) }
+    invariant every done in candidates[..at] { @is_settled(done, found, pattern, verify) }
+
     Grade { mode, outlier } = verify(pattern, @stretch(place, pattern)) else continue
     found.push(Occurrence { sequence: place.sequence, start: place.start, mode, outlier })
   }
