@@ -169,7 +169,10 @@ fn Index.search(
   candidates = @candidates(pattern)
   var found = List<Occurrence>()
   for at, place in candidates {
+    // Only verified places are found.
     invariant every each in found { @is_verified(each, pattern, verify) }
+
+    // No candidate that passes is skipped.
     invariant every done in candidates[..at] { @is_settled(done, found, pattern, verify) }
 
     Grade { mode, outlier } = verify(pattern, @stretch(place, pattern)) else continue
@@ -180,6 +183,7 @@ fn Index.search(
   found
 }
 
+// Returns the places that the index proposes, apart from those too near the end of a sequence.
 fn Index.candidates(self, pattern: Pattern<T>) -> List<Place> {
   require not pattern.example.is_empty()
   claim every place in result { @has_room(place, pattern) }
@@ -221,6 +225,7 @@ fn rank(mode: Mode, outlier: Outlier?) -> Int {
   if outlier is none { looseness } else { Mode.all.size + looseness }
 }
 
+// Returns the strictest way that a stretch matches, leaving intervals aside.
 fn relative_grade<T: Ordered>(pattern: Pattern<T>, stretch: [T], loosest: RelativeMode) -> Grade? {
   require stretch.size == pattern.example.size
   proved require is_ordered(stretch)
