@@ -6,13 +6,30 @@ import ./guarantees { accepts_relative, is_strictest }
 import ./rules { same_directions, same_order }
 import ./updown { Index, Mode, Occurrence, RelativeMode }
 
+// These are claims, and not a `must not panic` in updown.stet, since that would have each caller's
+// release prove it again for their own types, and it can't for all of them.
 pub fn search_floats(
-  index: Index<F64>,
+  take sequences: List<List<F64>>,
   example: [F64],
   mode: RelativeMode,
   allow_outlier: Bool,
 ) -> List<Occurrence> {
-  index.find(example, mode, allow_outlier)
+  claim never panics
+
+  Index<F64>.new(sequences).find(example, mode, allow_outlier)
+}
+
+pub fn search_ints(
+  take sequences: List<List<Int>>,
+  example: [Int],
+  mode: Mode,
+  allow_outlier: Bool,
+) -> List<Occurrence> {
+  claim never panics
+
+  index = Index<Int>.new(sequences)
+  if mode is not :intervals { _ = index.find(example, mode, allow_outlier) }
+  index.find_with_intervals(example, mode, allow_outlier)
 }
 
 // In order mode, equal values match only equal values.

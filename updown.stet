@@ -3,8 +3,6 @@
 
 pub module
 
-must not panic
-
 import ./direction_index { DirectionIndex, Place, match_is_a_candidate }
 import ./guarantees {
   accepts_integers, accepts_relative, all_are_right, is_ranked, is_strictest, none_is_missed,
