@@ -20,3 +20,11 @@
    match as it stands.
 6. A stricter occurrence is never ranked after a looser one.
 7. Intervals are exact, however large the integers are.
+
+## Other rules
+- An example of one value matches at every position.
+- A float's two zeros are equal, and its infinities are ordinary values.
+- An outlier's replacement needn't be of the values' type. Between 3 and 4 there's taken to be room
+  for another value, or doubling every value would change the matches.
+- Each stretch is returned once, under its best rank. So one that has the exact directions, and the
+  intervals but for one value, is an exact `:directions` match when that mode is asked for.
