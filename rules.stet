@@ -58,6 +58,7 @@ pub proof fn intervals_imply_order<T: Integer>(example: [T], stretch: [T], left_
   about same_intervals(example, stretch, left_out)
   claim same_order(example, stretch, left_out)
 
+  // Equal intervals have the same sign, and the sign says how the two values compare.
   prove every i in 0..example.size {
     every j in 0..example.size {
       if same_distance(example, stretch, i, j) { compares_alike(example, stretch, i, j) }
