@@ -4,8 +4,8 @@
 import ./direction_index { Place }
 import ./integer { Integer }
 import ./matching { blames_rightly }
-import ./rules { same_directions, same_intervals, same_order }
-import ./updown { Mode, Occurrence, Outlier }
+import ./rules { is_ordered, same_directions, same_intervals, same_order }
+import ./updown { BadExample, Mode, Occurrence, Outlier }
 
 // Whether find, when asked for the loosest mode, accepts a stretch as a match in this mode.
 pub spec fn accepts_relative<T: Ordered>(
@@ -122,5 +122,18 @@ spec fn is_stricter(a: Occurrence, b: Occurrence) -> Bool {
     Int(a.mode) > Int(b.mode)
   } else {
     a.outlier is none
+  }
+}
+
+// There's a NaN at this position, and none before it.
+pub spec fn is_first_unordered<T: Ordered>(values: [T], position: Size) -> Bool {
+  position < values.size and values[position] != values[position] and is_ordered(values[..position])
+}
+
+// The reason that's given for refusing an example is true of it.
+pub spec fn is_wrong_with<T: Ordered>(example: [T], problem: BadExample) -> Bool {
+  match problem {
+    :empty => example.is_empty()
+    :unordered_value(position) => is_first_unordered(example, position)
   }
 }

@@ -5,7 +5,8 @@ pub module
 
 import ./direction_index { DirectionIndex, Place, match_is_a_candidate }
 import ./guarantees {
-  accepts_integers, accepts_relative, all_are_right, is_ranked, is_strictest, none_is_missed,
+  accepts_integers, accepts_relative, all_are_right, is_first_unordered, is_ranked, is_strictest,
+  is_wrong_with, none_is_missed,
 }
 import ./integer { Integer }
 import ./matching { Fit, Pattern }
@@ -60,6 +61,11 @@ pub type Index<T: Ordered + Owned> { pub readonly sequences: List<List<T>>, plac
 pub fn Index.new(take sequences: List<List<T>>) -> Index<T> fails UnorderedValue {
   claim succeeds == every values in old sequences { is_ordered(values) }
   claim if succeeds { identical(result.sequences, old sequences) }
+  claim if fails UnorderedValue { sequence, position } {
+    sequence < (old sequences).size
+      and (every values in (old sequences)[..sequence] { is_ordered(values) })
+      and is_first_unordered((old sequences)[sequence], position)
+  }
 
   for sequence, values in sequences {
     if find_unordered(values) is some(position) { fail UnorderedValue { sequence, position } }
@@ -83,6 +89,7 @@ pub fn Index.find(
   allow_outlier: Bool = false,
 ) -> List<Occurrence> fails BadExample {
   claim succeeds == (not example.is_empty() and is_ordered(example))
+  claim if fails problem { is_wrong_with(example, problem) }
   claim if succeeds {
     all_are_right(
       result,
@@ -120,6 +127,7 @@ pub fn Index.find_with_intervals<T: Ordered + Owned + Integer>(
   allow_outlier: Bool = false,
 ) -> List<Occurrence> fails BadExample {
   claim succeeds == (not example.is_empty() and is_ordered(example))
+  claim if fails problem { is_wrong_with(example, problem) }
   claim if succeeds {
     all_are_right(
       result,
@@ -262,6 +270,7 @@ fn better(one: Grade?, other: Grade?) -> Grade? {
 
 fn check_example<T: Ordered>(example: [T]) {
   claim succeeds == (not example.is_empty() and is_ordered(example))
+  claim if fails problem { is_wrong_with(example, problem) }
 
   if example.is_empty() { fail BadExample.empty }
   if find_unordered(example) is some(position) { fail BadExample.unordered_value(position) }

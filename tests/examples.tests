@@ -50,7 +50,25 @@ test "a NaN is refused, wherever it is" {
   expect Index<F64>.new([[1.0]]).find([1.0, nan], :directions) fails :unordered_value(1)
 }
 
-test "an empty example is refused" { expect index_of([1, 2]).find([], :directions) fails :empty }
+test "an empty example is refused" {
+  expect index_of([1, 2]).find([], :directions) fails :empty
+  expect index_of([1, 2]).find_with_intervals([]) fails :empty
+}
+
+// What a caller would print if it couldn't make this search.
+fn complaint(sequences: List<List<F64>>, example: [F64]) -> Text? {
+  _ = Index<F64>.new(sequences).find(example, :order) catch e { return "{e}" }
+  none
+}
+
+test "a failure's text says what's wrong, and where it first is" {
+  nan = 0.0 / 0.0
+  expect complaint([[1.0], [2.0, 3.0, nan, nan], [nan]], [1.0])
+    == "value 2 of sequence 1 can't be ordered"
+  expect complaint([[1.0]], [1.0, 2.0, 3.0, nan, nan]) == "value 3 of the example can't be ordered"
+  expect complaint([[1.0]], []) == "the example is empty"
+  expect complaint([[1.0]], [1.0]) is none
+}
 
 test "order mode compares values that aren't neighbors" {
   index = index_of([10, 50, 30, 40, 20])
