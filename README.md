@@ -78,14 +78,16 @@ keeps 24 bytes for each value, besides the value, and the whole run peaked at 59
 
 These are proved for searches of Int, and of F64 by directions or order. rules.stet defines a match.
 
-- Every stretch that matches is returned, including ones that overlap and, if it's allowed, ones with
-  an outlier.
+- Every stretch that matches is returned exactly once, including ones that overlap and, if it's
+  allowed, ones with an outlier.
 - Whatever is returned lies inside one sequence, and matches in the mode that it names and in no
   stricter way that the call looks for.
 - An outlier is named only if the stretch needs one. The stretch matches once that position is left
   out, and every position for which that's so is named.
-- No occurrence is ranked before a stricter one.
-- Nothing is refused but a NaN or an empty example, and no call panics.
+- No occurrence is ranked before a stricter one, and those that tie are in order of sequence and
+  start.
+- Nothing is refused but a NaN or an empty example, and no call panics. A failure for a NaN holds the
+  position of the first.
 
 These are proved for Int, in proved.stet.
 
@@ -96,10 +98,11 @@ These are proved for Int, in proved.stet.
 
 ## What's only tested
 
-- That no occurrence is returned twice, and the order of those that tie. Whole results are compared
-  with a slow model, on every short pattern and on generated and long ones.
 - That an outlier could always be replaced by a value that makes the stretch match.
-- The position that's reported for a NaN, and searches of other types, such as text and tuples.
+- The wording of each failure, and searches of other types, such as text and tuples.
+
+Whole results are also compared with a slow model, on every short pattern and on generated and long
+ones.
 
 One thing is checked at run time: if you give `find` a variable of type `Mode`, your call panics when
 that holds `:intervals`. Use the type `RelativeMode` to rule it out.

@@ -18,6 +18,7 @@ type Entry { key: u32, place: Place }
 
 pub type DirectionIndex { entries: List<Entry> }
   claim @entries.sorted((a, b) => a.key < b.key)
+  claim @entries.all_distinct(entry => entry.place)
 
 pub fn DirectionIndex.new<T: Ordered>(sequences: [List<T>]) -> DirectionIndex {
   claim result.covers(sequences)
@@ -28,7 +29,16 @@ pub fn DirectionIndex.new<T: Ordered>(sequences: [List<T>]) -> DirectionIndex {
       every at in 0..sequences[s].size { lists(entries, sequences, s, at) }
     }
 
+    invariant entries.all_distinct(entry => entry.place)
+    invariant every entry in entries { entry.place.sequence < sequence }
+
     for start, key in keys_of(values) {
+      invariant entries.all_distinct(entry => entry.place)
+      invariant every entry in entries {
+        entry.place.sequence < sequence
+          or (entry.place.sequence == sequence and entry.place.start < start)
+      }
+
       entries.push(Entry { key, place: Place { sequence, start } })
     }
   }
@@ -47,6 +57,7 @@ pub fn DirectionIndex.candidates<T: Ordered>(
 ) -> List<Place> {
   require not example.is_empty()
   claim @has_all_like(result, example, allow_outlier)
+  claim result.all_distinct(place => place)
 
   steps = min(example.size - 1, key_steps)
   key = keys_of(example)[0]
@@ -63,10 +74,10 @@ pub fn DirectionIndex.candidates<T: Ordered>(
 
   nearby = nearby_prefixes(wanted, steps)
   for at, other in nearby {
+    invariant places.all_distinct(place => place)
     invariant every entry in @entries {
-      if prefix(entry.key, steps) == wanted or nearby[..at].has(prefix(entry.key, steps)) {
-        places.has(entry.place)
-      }
+      places.has(entry.place)
+        == (prefix(entry.key, steps) == wanted or nearby[..at].has(prefix(entry.key, steps)))
     }
 
     @add_places(other, steps, edit places)
@@ -86,9 +97,14 @@ pub fn DirectionIndex.candidates<T: Ordered>(
 }
 
 fn DirectionIndex.add_places(self, wanted: u64, steps: StepCount, edit places: List<Place>) {
-  claim every place in old places { places.has(place) }
+  proved require places.all_distinct(place => place)
+  proved require every entry in @entries {
+    if prefix(entry.key, steps) == wanted { not places.has(entry.place) }
+  }
+
+  claim places.all_distinct(place => place)
   claim every entry in @entries {
-    if prefix(entry.key, steps) == wanted { places.has(entry.place) }
+    places.has(entry.place) == ((old places).has(entry.place) or prefix(entry.key, steps) == wanted)
   }
 
   prove every a: u32 {
@@ -106,10 +122,21 @@ fn DirectionIndex.add_places(self, wanted: u64, steps: StepCount, edit places: L
 // Each is listed once, under the last step in which it differs.
 fn nearby_prefixes(wanted: u64, steps: StepCount) -> List<u64> {
   claim has_nearby(result, wanted, steps)
+  claim result.all_distinct(other => other) and not result.has(wanted)
 
   var nearby = List<u64>()
   for from_end in 0..steps {
+    invariant nearby.all_distinct(other => other)
+    invariant every other in nearby { differs_within(other, wanted, from_end) }
+
     for flips in 1..16 {
+      invariant nearby.all_distinct(other => other)
+      invariant every other in nearby {
+        differs_within(other, wanted, from_end)
+          or (differs_within(other, wanted, from_end + 1)
+            and (other ^ wanted) >> (2 * from_end) < flips)
+      }
+
       if flips % 4 != 0 { nearby.push(flipped(wanted, flips, from_end)) }
     }
   }
@@ -272,4 +299,9 @@ spec fn has_nearby(nearby: [u64], wanted: u64, steps: StepCount) -> Bool {
       if flips % 4 != 0 { nearby.has(flipped(wanted, flips, from_end)) }
     }
   }
+}
+
+// Two prefixes differ in one of their last few steps.
+spec fn differs_within(a: u64, b: u64, count: Int) -> Bool {
+  0 <= count <= key_steps and (a ^ b) & ((u64(1) << (2 * count)) - 1) != 0
 }

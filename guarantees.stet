@@ -110,11 +110,22 @@ pub spec fn none_is_missed<T>(
   }
 }
 
-// No occurrence is stricter than one that's before it.
+// No two occurrences are of the same stretch.
+pub spec fn none_is_repeated(found: [Occurrence]) -> Bool {
+  found.all_distinct(each => (each.sequence, each.start))
+}
+
+// Each occurrence belongs before all those that follow it.
 pub spec fn is_ranked(found: [Occurrence]) -> Bool {
   every i in 0..found.size {
-    every j in 0..i { not is_stricter(found[i], found[j]) }
+    every j in 0..i { belongs_before(found[j], found[i]) }
   }
+}
+
+// The stricter comes first, and those that tie are in order of sequence and then start.
+pub spec fn belongs_before(a: Occurrence, b: Occurrence) -> Bool {
+  if is_stricter(a, b) or is_stricter(b, a) { return is_stricter(a, b) }
+  a.sequence < b.sequence or (a.sequence == b.sequence and a.start < b.start)
 }
 
 spec fn is_stricter(a: Occurrence, b: Occurrence) -> Bool {

@@ -6,7 +6,7 @@ pub module
 import ./direction_index { DirectionIndex, Place, match_is_a_candidate }
 import ./guarantees {
   accepts_integers, accepts_relative, all_are_right, is_first_unordered, is_ranked, is_strictest,
-  is_wrong_with, none_is_missed,
+  is_wrong_with, none_is_missed, none_is_repeated,
 }
 import ./integer { Integer }
 import ./matching { Fit, Pattern }
@@ -110,7 +110,7 @@ pub fn Index.find(
     )
   }
 
-  claim if succeeds { is_ranked(result) }
+  claim if succeeds { none_is_repeated(result) and is_ranked(result) }
 
   check_example(example)
 
@@ -148,7 +148,7 @@ pub fn Index.find_with_intervals<T: Ordered + Owned + Integer>(
     )
   }
 
-  claim if succeeds { is_ranked(result) }
+  claim if succeeds { none_is_repeated(result) and is_ranked(result) }
 
   check_example(example)
 
@@ -170,7 +170,7 @@ fn Index.search(
     }
   }
 
-  claim is_ranked(result)
+  claim none_is_repeated(result) and is_ranked(result)
 
   candidates = @candidates(pattern)
   var found = List<Occurrence>()
@@ -180,6 +180,14 @@ fn Index.search(
 
     // No candidate that passes is skipped.
     invariant every done in candidates[..at] { @is_settled(done, found, pattern, verify) }
+
+    // Each is found once, since the candidates that are still to come are at other places.
+    invariant none_is_repeated(found)
+    invariant every each in found {
+      every later in candidates[at..] {
+        later.sequence != each.sequence or later.start != each.start
+      }
+    }
 
     Grade { mode, outlier } = verify(pattern, @stretch(place, pattern)) else continue
     found.push(Occurrence { sequence: place.sequence, start: place.start, mode, outlier })
@@ -192,6 +200,7 @@ fn Index.search(
 // Returns the places that the index proposes, apart from those too near the end of a sequence.
 fn Index.candidates(self, pattern: Pattern<T>) -> List<Place> {
   require not pattern.example.is_empty()
+  claim result.all_distinct(place => place)
   claim every place in result { @has_room(place, pattern) }
   claim every place: Place {
     every left_out: Size? {
