@@ -88,6 +88,8 @@ These are proved for searches of Int, and of F64 by directions or order. rules.s
   start.
 - Nothing is refused but a NaN or an empty example, and no call panics. A failure for a NaN holds the
   position of the first.
+- A search verifies only the stretches whose first 16 steps have the example's directions. Two
+  adjacent steps may differ only if an outlier is allowed.
 
 These are proved for Int, in proved.stet.
 

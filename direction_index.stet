@@ -5,7 +5,7 @@
 // side by side, and a binary search finds them.
 
 import ./direction { direction }
-import ./rules { same_directions }
+import ./rules { is_ordered, is_promising, same_directions, starts_alike }
 
 // A key has two bits for each step. A longer example is looked up by its first steps.
 const key_steps = 16
@@ -48,8 +48,8 @@ pub fn DirectionIndex.new<T: Ordered>(sequences: [List<T>]) -> DirectionIndex {
 }
 
 // Returns every place that has the example's directions, once each and in no particular order. With
-// allow_outlier, the two steps that touch any one value may differ. It may return other places too,
-// even ones that are too near the end of their sequence, so the caller has to verify them.
+// allow_outlier, the two steps that touch any one value may differ. It only compares keys, so the
+// caller has to verify each place, and to drop those that are too near the end of their sequence.
 pub fn DirectionIndex.candidates<T: Ordered>(
   self,
   example: [T],
@@ -57,6 +57,7 @@ pub fn DirectionIndex.candidates<T: Ordered>(
 ) -> List<Place> {
   require not example.is_empty()
   claim @has_all_like(result, example, allow_outlier)
+  claim @has_only_like(result, example, allow_outlier)
   claim result.all_distinct(place => place)
 
   steps = min(example.size - 1, key_steps)
@@ -69,12 +70,22 @@ pub fn DirectionIndex.candidates<T: Ordered>(
       if spells(entry.key, example, 0, none) { prefix(entry.key, steps) == wanted }
     }
 
+    prove every entry in @entries {
+      if prefix(entry.key, steps) == wanted { spells(entry.key, example, 0, none) }
+    } by {
+      same_prefix_same_steps(entry.key, key, steps)
+    }
+
     return places
   }
 
   nearby = nearby_prefixes(wanted, steps)
   for at, other in nearby {
     invariant places.all_distinct(place => place)
+    invariant every place in places {
+      any entry in @entries { entry.place == place }
+    }
+
     invariant every entry in @entries {
       places.has(entry.place)
         == (prefix(entry.key, steps) == wanted or nearby[..at].has(prefix(entry.key, steps)))
@@ -93,6 +104,17 @@ pub fn DirectionIndex.candidates<T: Ordered>(
     outlier_prefix_is_nearby(entry.key, key, steps, left_out else 0, nearby)
   }
 
+  prove every entry in @entries {
+    if places.has(entry.place) { could_be(entry.key, example, allow_outlier) }
+  } by {
+    if prefix(entry.key, steps) == wanted {
+      same_prefix_same_steps(entry.key, key, steps)
+      prove spells(entry.key, example, 0, none)
+    } else {
+      nearby_prefix_is_an_outlier(entry.key, key, steps)
+    }
+  }
+
   places
 }
 
@@ -103,6 +125,10 @@ fn DirectionIndex.add_places(self, wanted: u64, steps: StepCount, edit places: L
   }
 
   claim places.all_distinct(place => place)
+  claim every place in places {
+    (old places).has(place) or any entry in @entries { entry.place == place }
+  }
+
   claim every entry in @entries {
     places.has(entry.place) == ((old places).has(entry.place) or prefix(entry.key, steps) == wanted)
   }
@@ -123,14 +149,17 @@ fn DirectionIndex.add_places(self, wanted: u64, steps: StepCount, edit places: L
 fn nearby_prefixes(wanted: u64, steps: StepCount) -> List<u64> {
   claim has_nearby(result, wanted, steps)
   claim result.all_distinct(other => other) and not result.has(wanted)
+  claim every other in result { is_nearby(other, wanted, steps) }
 
   var nearby = List<u64>()
   for from_end in 0..steps {
     invariant nearby.all_distinct(other => other)
     invariant every other in nearby { differs_within(other, wanted, from_end) }
+    invariant every other in nearby { is_nearby(other, wanted, steps) }
 
     for flips in 1..16 {
       invariant nearby.all_distinct(other => other)
+      invariant every other in nearby { is_nearby(other, wanted, steps) }
       invariant every other in nearby {
         differs_within(other, wanted, from_end)
           or (differs_within(other, wanted, from_end + 1)
@@ -146,6 +175,10 @@ fn nearby_prefixes(wanted: u64, steps: StepCount) -> List<u64> {
 
 fn flipped(wanted: u64, flips: Int, from_end: Int) -> u64 {
   require 0 <= flips < 16, 0 <= from_end < key_steps
+  claim differs_only_from(result, wanted, from_end)
+  claim (result ^ wanted) >> (2 * from_end) == flips
+  claim not differs_within(result, wanted, from_end)
+  claim differs_within(result, wanted, from_end + 1) == (flips % 4 != 0)
 
   wanted ^ (u64(flips) << (2 * from_end))
 }
@@ -201,6 +234,25 @@ pub spec fn DirectionIndex.has_all_like<T: Ordered>(
   }
 }
 
+// Each place is that of an entry whose key could be the example's.
+pub spec fn DirectionIndex.has_only_like<T: Ordered>(
+  self,
+  places: [Place],
+  example: [T],
+  allow_outlier: Bool,
+) -> Bool {
+  every place in places {
+    any entry in @entries {
+      entry.place == place and could_be(entry.key, example, allow_outlier)
+    }
+  }
+}
+
+spec fn could_be<T: Ordered>(key: u32, example: [T], allow_outlier: Bool) -> Bool {
+  spells(key, example, 0, none)
+    or (allow_outlier and any offset in 0..example.size { spells(key, example, 0, offset) })
+}
+
 // A stretch that has the example's directions is among the candidates.
 pub proof fn match_is_a_candidate<T: Ordered>(
   index: DirectionIndex,
@@ -223,6 +275,40 @@ pub proof fn match_is_a_candidate<T: Ordered>(
   claim candidates.has(place)
 
   prove lists(index.entries, sequences, place.sequence, place.start)
+}
+
+// A candidate has the example's directions, as far as a key can tell.
+pub proof fn candidate_is_promising<T: Ordered>(
+  index: DirectionIndex,
+  sequences: [List<T>],
+  candidates: [Place],
+  example: [T],
+  allow_outlier: Bool,
+  place: Place,
+) {
+  require index.covers(sequences), index.has_only_like(candidates, example, allow_outlier)
+  require not example.is_empty(), candidates.has(place)
+  require place.sequence < sequences.size,
+    place.start + example.size <= sequences[place.sequence].size
+  require is_ordered(example), is_ordered(sequences[place.sequence])
+
+  spec stretch = sequences[place.sequence][place.start..place.start + example.size]
+  claim is_promising(example, stretch, allow_outlier)
+
+  prove lists(index.entries, sequences, place.sequence, place.start)
+  prove every entry in index.entries {
+    if entry.place == place {
+      spells(entry.key, sequences[place.sequence], place.start, none)
+    }
+  }
+
+  prove every entry in index.entries {
+    every left_out: Size? {
+      if entry.place == place and spells(entry.key, example, 0, left_out) {
+        starts_alike(example, stretch, left_out)
+      }
+    }
+  }
 }
 
 spec fn lists<T: Ordered>(
@@ -253,6 +339,37 @@ spec fn step_in(key: u32, step: Int) -> u32 { (key >> (2 * (key_steps - 1 - step
 proof fn same_steps_same_prefix(a: u32, b: u32, steps: StepCount) {
   require every step in 0..key_steps { step >= steps or step_in(a, step) == step_in(b, step) }
   claim prefix(a, steps) == prefix(b, steps)
+}
+
+proof fn same_prefix_same_steps(a: u32, b: u32, steps: StepCount) {
+  require prefix(a, steps) == prefix(b, steps)
+  claim every step in 0..key_steps { step >= steps or step_in(a, step) == step_in(b, step) }
+}
+
+proof fn nearby_prefix_is_an_outlier(a: u32, b: u32, steps: StepCount) {
+  require is_nearby(prefix(a, steps), prefix(b, steps), steps)
+  claim any offset in 0..steps { differ_only_at(a, b, steps, offset) }
+
+  prove every from_end in 0..steps {
+    if differs_only_from(prefix(a, steps), prefix(b, steps), from_end) {
+      differ_only_at(a, b, steps, steps - 1 - from_end)
+    }
+  }
+}
+
+// Two keys have the same first steps, apart from those that touch one offset.
+spec fn differ_only_at(a: u32, b: u32, steps: Int, offset: Int) -> Bool {
+  every step in 0..key_steps {
+    step >= steps or step == offset or step + 1 == offset or step_in(a, step) == step_in(b, step)
+  }
+}
+
+spec fn is_nearby(a: u64, b: u64, steps: StepCount) -> Bool {
+  any from_end in 0..steps { differs_only_from(a, b, from_end) }
+}
+
+spec fn differs_only_from(a: u64, b: u64, from_end: Int) -> Bool {
+  0 <= from_end < key_steps and (a ^ b) & ~(u64(15) << (2 * from_end)) == 0
 }
 
 proof fn outlier_prefix_is_nearby(a: u32, b: u32, steps: StepCount, offset: Size, nearby: [u64]) {

@@ -39,6 +39,23 @@ pub spec fn same_directions<T: Exact + Ordered>(
     }
 }
 
+// Only such a stretch is worth verifying. Its first 16 steps go the example's way, apart from the
+// two that touch one value if an outlier is allowed.
+pub spec fn is_promising<T: Exact + Ordered>(
+  example: [T],
+  stretch: [T],
+  allow_outlier: Bool,
+) -> Bool {
+  starts_alike(example, stretch, none)
+    or (allow_outlier and any offset in 0..example.size { starts_alike(example, stretch, offset) })
+}
+
+pub spec fn starts_alike<T: Exact + Ordered>(example: [T], stretch: [T], left_out: Size?) -> Bool {
+  every i in 1..example.size {
+    i > 16 or left_out == i - 1 or left_out == i or compares_alike(example, stretch, i - 1, i)
+  }
+}
+
 pub spec fn same_distance<T: Integer>(example: [T], stretch: [T], i: Int, j: Int) -> Bool {
   stretch[j].number() - stretch[i].number() == example[j].number() - example[i].number()
 }

@@ -3,14 +3,14 @@
 
 pub module
 
-import ./direction_index { DirectionIndex, Place, match_is_a_candidate }
+import ./direction_index { DirectionIndex, Place, candidate_is_promising, match_is_a_candidate }
 import ./guarantees {
   accepts_integers, accepts_relative, all_are_right, is_first_unordered, is_ranked, is_strictest,
   is_wrong_with, none_is_missed, none_is_repeated,
 }
 import ./integer { Integer }
 import ./matching { Fit, Pattern }
-import ./rules { is_ordered, same_directions }
+import ./rules { is_ordered, is_promising, same_directions }
 
 // From the loosest to the strictest. A stretch that matches in one mode matches in those before it.
 pub type Mode =
@@ -112,6 +112,9 @@ pub fn Index.find(
 
   claim if succeeds { none_is_repeated(result) and is_ranked(result) }
 
+  // No time is spent on a stretch that the index could have ruled out.
+  claim before relative_grade<T>(_, stretch, _) { is_promising(example, stretch, allow_outlier) }
+
   check_example(example)
 
   pattern = Pattern.new(example, allow_outlier)
@@ -149,6 +152,7 @@ pub fn Index.find_with_intervals<T: Ordered + Owned + Integer>(
   }
 
   claim if succeeds { none_is_repeated(result) and is_ranked(result) }
+  claim before integer_grade<T>(_, stretch, _) { is_promising(example, stretch, allow_outlier) }
 
   check_example(example)
 
@@ -202,6 +206,10 @@ fn Index.candidates(self, pattern: Pattern<T>) -> List<Place> {
   require not pattern.example.is_empty()
   claim result.all_distinct(place => place)
   claim every place in result { @has_room(place, pattern) }
+  claim every place in result {
+    is_promising(pattern.example, @stretch(place, pattern), pattern.allow_outlier)
+  }
+
   claim every place: Place {
     every left_out: Size? {
       if @has_directions(place, pattern, left_out) { result.has(place) }
@@ -216,6 +224,16 @@ fn Index.candidates(self, pattern: Pattern<T>) -> List<Place> {
   } by {
     match_is_a_candidate(
       @places, @sequences, places, pattern.example, pattern.allow_outlier, place, left_out,
+    )
+  }
+
+  prove every place in places {
+    if @has_room(place, pattern) {
+      is_promising(pattern.example, @stretch(place, pattern), pattern.allow_outlier)
+    }
+  } by {
+    candidate_is_promising(
+      @places, @sequences, places, pattern.example, pattern.allow_outlier, place,
     )
   }
 
