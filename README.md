@@ -90,6 +90,8 @@ These are proved for searches of Int, and of F64 by directions or order. rules.s
   position of the first.
 - A search verifies only the stretches whose first 16 steps have the example's directions. Two
   adjacent steps may differ only if an outlier is allowed.
+- Looking those up never scans the index. By Stet's count of steps, it takes at most 4 for each place
+  that's proposed and each value of the example, plus 250, or plus 60,000 with an outlier.
 
 These are proved for Int, in proved.stet.
 
