@@ -95,8 +95,8 @@ These are proved for searches of Int, and of F64 by directions or order. rules.s
 
 These are proved for Int, in proved.stet.
 
-- A strictly increasing transformation of the sequences, the example or both never changes which
-  occurrences `find` returns, or their modes or outliers.
+- A strictly increasing transformation of the sequences, the example or both never changes the list
+  that `find` returns: it has the same occurrences, modes and outliers, in the same order.
 - In order mode, equal values match only equal values.
 - Intervals are exact, however large the integers are.
 

@@ -2,7 +2,9 @@
 // side. Generic code is proved for the types that it's used with, so it also names those types.
 
 import ./direction_index { Place }
-import ./guarantees { accepts_relative, is_strictest }
+import ./guarantees {
+  accepts_relative, all_are_right, belongs_before, is_strictest, none_is_missed,
+}
 import ./rules { same_directions, same_order }
 import ./updown { Index, Mode, Occurrence, RelativeMode }
 
@@ -77,38 +79,83 @@ spec fn is_transformed(before: [Int], after: [Int]) -> Bool {
   }
 }
 
-// Transforming the sequences, the example or both changes no occurrence. Each may be transformed in
-// its own way.
-pub fn transforming_changes_nothing(
+// Transforming the sequences, the example or both gives the very same list. Each may be transformed
+// in its own way.
+pub proof fn transforming_changes_nothing(
   index: Index<Int>,
   example: [Int],
   other_index: Index<Int>,
   other_example: [Int],
   mode: RelativeMode,
   allow_outlier: Bool,
-) -> (List<Occurrence>, List<Occurrence>) {
-  proved require is_transformed(example, other_example)
-  proved require other_index.sequences.size == index.sequences.size
-  proved require every at, values in index.sequences {
-    is_transformed(values, other_index.sequences[at])
-  }
-
-  claim if succeeds {
-    every each in result.0 { result.1.has(each) }
-  }
+) {
+  require not example.is_empty(), is_transformed(example, other_example)
+  require are_transformed(index.sequences, other_index.sequences)
+  claim index.find(example, mode, allow_outlier)
+    == other_index.find(other_example, mode, allow_outlier)
 
   before = index.find(example, mode, allow_outlier)
   after = other_index.find(other_example, mode, allow_outlier)
+  none_is_lost(
+    before, index.sequences, example, after, other_index.sequences, other_example, mode,
+    allow_outlier,
+  )
+  none_is_lost(
+    after, other_index.sequences, other_example, before, index.sequences, example, mode,
+    allow_outlier,
+  )
+  same_members_sorted(before, after, (a, b) => belongs_before(a, b))
+}
+
+spec fn are_transformed(before: [List<Int>], after: [List<Int>]) -> Bool {
+  after.size == before.size and every at, values in before { is_transformed(values, after[at]) }
+}
+
+// Each occurrence in one search is in the other, with the same mode and outlier.
+proof fn none_is_lost(
+  before: [Occurrence],
+  sequences: [List<Int>],
+  example: [Int],
+  after: [Occurrence],
+  other_sequences: [List<Int>],
+  other_example: [Int],
+  loosest: Mode,
+  allow_outlier: Bool,
+) {
+  require is_transformed(example, other_example), are_transformed(sequences, other_sequences)
+  require all_are_right(
+    before,
+    sequences,
+    example.size,
+    allow_outlier,
+    (stretch, mode, left_out) => accepts_relative(example, loosest, stretch, mode, left_out),
+  )
+  require all_are_right(
+    after,
+    other_sequences,
+    other_example.size,
+    allow_outlier,
+    (stretch, mode, left_out) => accepts_relative(other_example, loosest, stretch, mode, left_out),
+  )
+  require none_is_missed(
+    after,
+    other_sequences,
+    other_example.size,
+    allow_outlier,
+    (stretch, mode, left_out) => accepts_relative(other_example, loosest, stretch, mode, left_out),
+  )
+  claim every each in before { after.has(each) }
+
   prove every each in before { after.has(each) } by {
     size = example.size
-    stretch = index.sequences[each.sequence][each.start..each.start + size]
-    other_stretch = other_index.sequences[each.sequence][each.start..each.start + size]
+    stretch = sequences[each.sequence][each.start..each.start + size]
+    other_stretch = other_sequences[each.sequence][each.start..each.start + size]
     same_matches(example, stretch, other_example, other_stretch)
     place = Place { sequence: each.sequence, start: each.start }
     prove accepts_relative(
       other_example,
-      mode,
-      other_index.sequences[place.sequence][place.start..place.start + size],
+      loosest,
+      other_sequences[place.sequence][place.start..place.start + size],
       each.mode,
       each.outlier?.offset,
     )
@@ -117,12 +164,10 @@ pub fn transforming_changes_nothing(
       if other.sequence == each.sequence and other.start == each.start { other == each }
     } by {
       one_description(
-        each, other, example, stretch, other_example, other_stretch, mode, allow_outlier,
+        each, other, example, stretch, other_example, other_stretch, loosest, allow_outlier,
       )
     }
   }
-
-  (before, after)
 }
 
 proof fn same_matches(example: [Int], stretch: [Int], other_example: [Int], other_stretch: [Int]) {
