@@ -1,234 +1,59 @@
-// This file is only here for its proofs. It has laws about whole searches, worded from the caller's
-// side. Generic code is proved for the types that it's used with, so it also names those types.
+// This file is only here for its proofs. Generic code and laws are proved for the types that
+// they're used with, so it uses them with each type that README.md names.
 
-import ./direction_index { Place }
-import ./guarantees {
-  accepts_relative, all_are_right, belongs_before, is_strictest, none_is_missed,
+import ./integer { Integer }
+import ./laws {
+  integer_ties_match_only_ties, intervals_are_exact, ties_match_only_ties,
+  transforming_changes_nothing,
 }
-import ./rules { same_directions, same_order }
-import ./updown { Index, Mode, Occurrence, RelativeMode }
+import ./updown { Index, Mode }
 
-// These are claims, and not a `must not panic` in updown.stet, since that would have each caller's
-// release prove it again for their own types, and it can't for all of them.
-pub fn search_floats(
-  take sequences: List<List<F64>>,
-  example: [F64],
-  mode: RelativeMode,
-  allow_outlier: Bool,
-) -> List<Occurrence> {
-  claim never panics
-
-  Index<F64>.new(sequences).find(example, mode, allow_outlier)
-}
-
-pub fn search_ints(
-  take sequences: List<List<Int>>,
-  example: [Int],
+// Stands for any search that a caller could make.
+pub data Search<T: Owned> {
+  sequences: List<List<T>>,
+  example: List<T>,
   mode: Mode,
   allow_outlier: Bool,
-) -> List<Occurrence> {
+}
+
+pub fn search_f32(search: Search<F32>) { by_order(search) }
+pub fn search_f64(search: Search<F64>) { by_order(search) }
+pub fn search_int(search: Search<Int>) { in_every_mode(search) }
+
+// Freedom from panics is a claim here, and not a `must not panic` in updown.stet, since that would
+// have each caller's release prove it again for their own types, and it can't for all of them.
+fn by_order<T: Ordered + Owned + Copy>(search: Search<T>) {
   claim never panics
 
-  index = Index<Int>.new(sequences)
-  if mode is not :intervals { _ = index.find(example, mode, allow_outlier) }
-  index.find_with_intervals(example, mode, allow_outlier)
-}
+  Search { sequences, example, mode, allow_outlier } = search
+  if mode is :intervals { return }
+  index = Index<T>.new(sequences)
+  _ = index.find(example, mode, allow_outlier)
 
-// In order mode, equal values match only equal values.
-pub fn ties_match_only_ties(index: Index<Int>, example: [Int]) -> List<Occurrence> {
-  claim if succeeds {
-    every each in result {
-      every i in 0..example.size {
-        every j in 0..example.size {
-          (example[i] == example[j])
-            == (index.sequences[each.sequence][each.start + i]
-              == index.sequences[each.sequence][each.start + j])
-        }
-      }
-    }
-  }
-
-  index.find(example, :order)
-}
-
-// Whatever is said to have the example's intervals is the example with one number added.
-pub fn intervals_are_exact(
-  index: Index<Int>,
-  example: [Int],
-  mode: Mode,
-  allow_outlier: Bool,
-) -> List<Occurrence> {
-  claim if succeeds {
-    every each in result {
-      if each.mode is :intervals and each.outlier is none {
-        every i in 0..example.size {
-          index.sequences[each.sequence][each.start + i] - example[i]
-            == index.sequences[each.sequence][each.start] - example[0]
-        }
-      }
-    }
-  }
-
-  index.find_with_intervals(example, mode, allow_outlier)
-}
-
-// One list is a strictly increasing transformation of the other. This holds both ways round.
-spec fn is_transformed(before: [Int], after: [Int]) -> Bool {
-  after.size == before.size and every i in 0..before.size {
-    every j in 0..before.size { (after[i] < after[j]) == (before[i] < before[j]) }
+  // Citing a law has it proved for T, and for any arguments.
+  proof {
+    ties_match_only_ties(index, example, mode, allow_outlier)
+    transforming_changes_nothing(index, example, index, example, mode, allow_outlier)
   }
 }
 
-// Transforming the sequences, the example or both gives the very same list. Each may be transformed
-// in its own way.
-pub proof fn transforming_changes_nothing(
-  index: Index<Int>,
-  example: [Int],
-  other_index: Index<Int>,
-  other_example: [Int],
-  mode: RelativeMode,
-  allow_outlier: Bool,
-) {
-  require not example.is_empty(), is_transformed(example, other_example)
-  require are_transformed(index.sequences, other_index.sequences)
-  claim index.find(example, mode, allow_outlier)
-    == other_index.find(other_example, mode, allow_outlier)
+fn in_every_mode<T: Ordered + Owned + Copy + Integer>(search: Search<T>) {
+  claim never panics
 
-  before = index.find(example, mode, allow_outlier)
-  after = other_index.find(other_example, mode, allow_outlier)
-  none_is_lost(
-    before, index.sequences, example, after, other_index.sequences, other_example, mode,
-    allow_outlier,
-  )
-  none_is_lost(
-    after, other_index.sequences, other_example, before, index.sequences, example, mode,
-    allow_outlier,
-  )
-  same_members_sorted(before, after, (a, b) => belongs_before(a, b))
-}
+  by_order(search)
 
-spec fn are_transformed(before: [List<Int>], after: [List<Int>]) -> Bool {
-  after.size == before.size and every at, values in before { is_transformed(values, after[at]) }
-}
+  Search { sequences, example, mode, allow_outlier } = search
+  index = Index<T>.new(sequences)
+  _ = index.find_with_intervals(example, mode, allow_outlier)
 
-// Each occurrence in one search is in the other, with the same mode and outlier.
-proof fn none_is_lost(
-  before: [Occurrence],
-  sequences: [List<Int>],
-  example: [Int],
-  after: [Occurrence],
-  other_sequences: [List<Int>],
-  other_example: [Int],
-  loosest: Mode,
-  allow_outlier: Bool,
-) {
-  require is_transformed(example, other_example), are_transformed(sequences, other_sequences)
-  require all_are_right(
-    before,
-    sequences,
-    example.size,
-    allow_outlier,
-    (stretch, mode, left_out) => accepts_relative(example, loosest, stretch, mode, left_out),
-  )
-  require all_are_right(
-    after,
-    other_sequences,
-    other_example.size,
-    allow_outlier,
-    (stretch, mode, left_out) => accepts_relative(other_example, loosest, stretch, mode, left_out),
-  )
-  require none_is_missed(
-    after,
-    other_sequences,
-    other_example.size,
-    allow_outlier,
-    (stretch, mode, left_out) => accepts_relative(other_example, loosest, stretch, mode, left_out),
-  )
-  claim every each in before { after.has(each) }
-
-  prove every each in before { after.has(each) } by {
-    size = example.size
-    stretch = sequences[each.sequence][each.start..each.start + size]
-    other_stretch = other_sequences[each.sequence][each.start..each.start + size]
-    same_matches(example, stretch, other_example, other_stretch)
-    place = Place { sequence: each.sequence, start: each.start }
-    prove accepts_relative(
-      other_example,
-      loosest,
-      other_sequences[place.sequence][place.start..place.start + size],
-      each.mode,
-      each.outlier?.offset,
-    )
-
-    prove every other in after {
-      if other.sequence == each.sequence and other.start == each.start { other == each }
-    } by {
-      one_description(
-        each, other, example, stretch, other_example, other_stretch, loosest, allow_outlier,
-      )
-    }
+  // Citing a law has it proved for T, and for any arguments.
+  proof {
+    integer_ties_match_only_ties(index, example, mode, allow_outlier)
+    intervals_are_exact(index, example, mode, allow_outlier)
   }
 }
 
-proof fn same_matches(example: [Int], stretch: [Int], other_example: [Int], other_stretch: [Int]) {
-  require stretch.size == example.size
-  require is_transformed(example, other_example), is_transformed(stretch, other_stretch)
-  claim every left_out: Size? {
-    same_order(example, stretch, left_out) == same_order(other_example, other_stretch, left_out)
-  }
-
-  claim every left_out: Size? {
-    same_directions(example, stretch, left_out)
-      == same_directions(other_example, other_stretch, left_out)
-  }
-}
-
-proof fn one_description(
-  a: Occurrence,
-  b: Occurrence,
-  example: [Int],
-  stretch: [Int],
-  other_example: [Int],
-  other_stretch: [Int],
-  loosest: Mode,
-  allow_outlier: Bool,
-) {
-  require stretch.size == example.size
-  require is_transformed(example, other_example), is_transformed(stretch, other_stretch)
-  require is_strictest(
-    a.mode,
-    a.outlier,
-    example.size,
-    allow_outlier,
-    (mode, left_out) => accepts_relative(example, loosest, stretch, mode, left_out),
-  )
-  require is_strictest(
-    b.mode,
-    b.outlier,
-    other_example.size,
-    allow_outlier,
-    (mode, left_out) => accepts_relative(other_example, loosest, other_stretch, mode, left_out),
-  )
-  claim a.mode == b.mode and a.outlier == b.outlier
-
-  same_matches(example, stretch, other_example, other_stretch)
-  prove every mode: Mode {
-    every left_out: Size? {
-      accepts_relative(example, loosest, stretch, mode, left_out)
-        == accepts_relative(other_example, loosest, other_stretch, mode, left_out)
-    }
-  }
-
-  prove accepts_relative(example, loosest, stretch, a.mode, a.outlier?.offset)
-  prove accepts_relative(example, loosest, stretch, b.mode, b.outlier?.offset)
-  prove a.mode == b.mode
-  if a.outlier is some(one) and b.outlier is some(other) {
-    prove if one.other_offset is some(offset) {
-      accepts_relative(example, loosest, stretch, a.mode, offset)
-    }
-
-    prove if other.other_offset is some(offset) {
-      accepts_relative(example, loosest, stretch, a.mode, offset)
-    }
-  }
+// Values may also be transformed from integers to floats, as a logarithm does, or the other way.
+pub proof fn ints_may_become_floats(ints: Index<Int>, floats: Index<F64>) {
+  transforming_changes_nothing(ints, [], floats, [], :order, false)
 }

@@ -155,3 +155,25 @@ test "an increasing transformation changes nothing" (values: List<Small>, exampl
       .find(example.map(v => "x{v}"), mode, allow_outlier)
     == plain
 }
+
+// Awkward floats, each with an integer that compares with the others as it does.
+const ranked_floats: List<(F64, Int)> = [
+  (-F64.infinity(), 0),
+  (-0.0, 1),
+  (0.0, 1),
+  (F64.from_bits(1), 2),
+  (1.0, 3),
+  (1.0 + F64.epsilon(), 4),
+  (F64.max_value(), 5),
+  (F64.infinity(), 6),
+]
+
+test "floats tie only if they're equal, however close or large they are" {
+  lists = all_lists(3, ranked_floats.size)
+  floats = Index<F64>.new(lists.map(picks => picks.map(at => ranked_floats[at].0)))
+  ranks = Index<Int>.new(lists.map(picks => picks.map(at => ranked_floats[at].1)))
+  for example in all_lists(3, 3) {
+    expect floats.find(example.map(value => F64(value)), :directions, allow_outlier: true)
+      == model(ranks, example, [:order, :directions], allow_outlier: true)
+  }
+}
