@@ -76,7 +76,8 @@ keeps 24 bytes for each value, besides the value, and the whole run peaked at 59
 
 ## What's proved
 
-These are proved for searches of Int, and of F64 by directions or order. rules.stet defines a match.
+These are proved for searches of Int, i8 to i32 and u8 to u64 in every mode, and of F32 and F64 by
+directions or order. rules.stet defines a match, and proved.stet names the types.
 
 - Every stretch that matches is returned exactly once, including ones that overlap and, if it's
   allowed, ones with an outlier.
@@ -93,7 +94,7 @@ These are proved for searches of Int, and of F64 by directions or order. rules.s
 - Looking those up never scans the index. By Stet's count of steps, it takes at most 4 for each place
   that's proposed and each value of the example, plus 250, or plus 60,000 with an outlier.
 
-These are proved for Int, in proved.stet.
+So are these laws, in laws.stet.
 
 - A strictly increasing transformation of the sequences, the example or both never changes the list
   that `find` returns: it has the same occurrences, modes and outliers, in the same order.

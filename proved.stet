@@ -19,6 +19,13 @@ pub data Search<T: Owned> {
 pub fn search_f32(search: Search<F32>) { by_order(search) }
 pub fn search_f64(search: Search<F64>) { by_order(search) }
 pub fn search_int(search: Search<Int>) { in_every_mode(search) }
+pub fn search_i8(search: Search<i8>) { in_every_mode(search) }
+pub fn search_i16(search: Search<i16>) { in_every_mode(search) }
+pub fn search_i32(search: Search<i32>) { in_every_mode(search) }
+pub fn search_u8(search: Search<u8>) { in_every_mode(search) }
+pub fn search_u16(search: Search<u16>) { in_every_mode(search) }
+pub fn search_u32(search: Search<u32>) { in_every_mode(search) }
+pub fn search_u64(search: Search<u64>) { in_every_mode(search) }
 
 // Freedom from panics is a claim here, and not a `must not panic` in updown.stet, since that would
 // have each caller's release prove it again for their own types, and it can't for all of them.

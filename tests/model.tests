@@ -1,7 +1,7 @@
 // Compares the package with a slow model, which is written from the spec and has no index.
 
 import random
-import updown { Index, Mode, Occurrence, Outlier, RelativeMode }
+import updown { BadExample, Index, Mode, Occurrence, Outlier, RelativeMode }
 
 fn compares_alike(example: [i128], stretch: [i128], i: Int, j: Int) -> Bool {
   (example[i] < example[j]) == (stretch[i] < stretch[j])
@@ -176,4 +176,38 @@ test "floats tie only if they're equal, however close or large they are" {
     expect floats.find(example.map(value => F64(value)), :directions, allow_outlier: true)
       == model(ranks, example, [:order, :directions], allow_outlier: true)
   }
+}
+
+// Tries the values at the ends and the middle of a type's range, whose intervals would be confused
+// if they wrapped. The model gets the same values, transposed so that even a u64's fit in an Int.
+fn expect_exact<T: Ordered + Owned>(
+  low: i128,
+  high: i128,
+  convert: fn(i128) -> T,
+  search: fn(Index<T>, [T], Mode, Bool) -> List<Occurrence> fails BadExample,
+) {
+  middle = low + (high - low) / 2
+  values = [low, low + 1, middle, middle + 1, high - 1, high]
+  transposed = values.map(value => Int(value - low + Int.min_value()))
+  lists = all_lists(3, values.size)
+  index = Index<T>.new(lists.map(picks => picks.map(at => convert(values[at]))))
+  ints = Index<Int>.new(lists.map(picks => picks.map(at => transposed[at])))
+
+  examples: List<List<Int>> = [[0, 5], [1, 0], [0, 3], [4, 0, 2], [2, 2, 5]]
+  for picks in examples {
+    expect search(index, picks.map(at => convert(values[at])), :directions, true)
+      == model(ints, picks.map(at => transposed[at]), [:intervals, :order, :directions], true)
+  }
+}
+
+test "each integer type agrees with the model across its range" {
+  set_time_limit(120s)
+  expect_exact(Int.min_value(), Int.max_value(), n => Int(n), Index<Int>.find_with_intervals)
+  expect_exact(i8.min_value(), i8.max_value(), n => i8(n), Index<i8>.find_with_intervals)
+  expect_exact(i16.min_value(), i16.max_value(), n => i16(n), Index<i16>.find_with_intervals)
+  expect_exact(i32.min_value(), i32.max_value(), n => i32(n), Index<i32>.find_with_intervals)
+  expect_exact(u8.min_value(), u8.max_value(), n => u8(n), Index<u8>.find_with_intervals)
+  expect_exact(u16.min_value(), u16.max_value(), n => u16(n), Index<u16>.find_with_intervals)
+  expect_exact(u32.min_value(), u32.max_value(), n => u32(n), Index<u32>.find_with_intervals)
+  expect_exact(u64.min_value(), u64.max_value(), n => u64(n), Index<u64>.find_with_intervals)
 }
