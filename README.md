@@ -101,9 +101,13 @@ So are these laws, in laws.stet.
 - In order mode, equal values match only equal values.
 - Intervals are exact, however large the integers are.
 
+This is proved for Int, by directions and order, in outliers.stet.
+
+- A stretch matches with a position left out just when some other value there would make it match.
+  That value may have to lie between two integers.
+
 ## What's only tested
 
-- That an outlier could always be replaced by a value that makes the stretch match.
 - The wording of each failure, and searches of other types, such as text and tuples.
 
 Whole results are also compared with a slow model, on every short pattern and on generated and long
