@@ -126,7 +126,7 @@ spec fn is_transposed<T: Integer>(found: Occurrence, sequences: [List<T>], examp
 
 // One list is a strictly increasing transformation of the other, and neither has a NaN. This holds
 // both ways round.
-spec fn is_transformed<T: Ordered, U: Ordered>(before: [T], after: [U]) -> Bool {
+pub spec fn is_transformed<T: Ordered, U: Ordered>(before: [T], after: [U]) -> Bool {
   is_ordered(before)
     and is_ordered(after)
     and after.size == before.size
@@ -166,7 +166,7 @@ pub proof fn transforming_changes_nothing<T: Ordered + Owned, U: Ordered + Owned
   same_members_sorted(before, after, (a, b) => belongs_before(a, b))
 }
 
-spec fn are_transformed<T: Ordered, U: Ordered>(before: [List<T>], after: [List<U>]) -> Bool {
+pub spec fn are_transformed<T: Ordered, U: Ordered>(before: [List<T>], after: [List<U>]) -> Bool {
   after.size == before.size and every at, values in before { is_transformed(values, after[at]) }
 }
 

@@ -3,10 +3,10 @@
 
 import ./integer { Integer }
 import ./laws {
-  integer_ties_match_only_ties, intervals_are_exact, ties_match_only_ties,
-  transforming_changes_nothing,
+  are_transformed, integer_ties_match_only_ties, intervals_are_exact, is_transformed,
+  ties_match_only_ties, transforming_changes_nothing,
 }
-import ./updown { Index, Mode }
+import ./updown { Index, Mode, RelativeMode }
 
 // Stands for any search that a caller could make.
 pub data Search<T: Owned> {
@@ -61,6 +61,18 @@ fn in_every_mode<T: Ordered + Owned + Copy + Integer>(search: Search<T>) {
 }
 
 // Values may also be transformed from integers to floats, as a logarithm does, or the other way.
-pub proof fn ints_may_become_floats(ints: Index<Int>, floats: Index<F64>) {
-  transforming_changes_nothing(ints, [], floats, [], :order, false)
+pub proof fn ints_may_become_floats(
+  ints: Index<Int>,
+  int_example: [Int],
+  floats: Index<F64>,
+  float_example: [F64],
+  mode: RelativeMode,
+  allow_outlier: Bool,
+) {
+  require not int_example.is_empty(), is_transformed(int_example, float_example)
+  require are_transformed(ints.sequences, floats.sequences)
+  claim ints.find(int_example, mode, allow_outlier)
+    == floats.find(float_example, mode, allow_outlier)
+
+  transforming_changes_nothing(ints, int_example, floats, float_example, mode, allow_outlier)
 }
