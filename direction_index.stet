@@ -125,12 +125,15 @@ pub fn DirectionIndex.candidates<T: Ordered>(
 }
 
 fn DirectionIndex.add_places(self, wanted: u64, steps: StepCount, edit places: List<Place>) {
-  proved require places.all_distinct(place => place)
-  proved require every entry in @entries {
-    if prefix(entry.key, steps) == wanted { not places.has(entry.place) }
+  // This isn't a `proved require`, which each importer's release would have to prove again.
+  spec is_new = every entry in @entries {
+    if prefix(entry.key, steps) == wanted { not (old places).has(entry.place) }
   }
 
-  claim places.all_distinct(place => place)
+  claim if is_new and (old places).all_distinct(place => place) {
+    places.all_distinct(place => place)
+  }
+
   claim places.size >= (old places).size
   claim cost.steps() <= 200 + 4 * (places.size - (old places).size)
   claim every place in places {
@@ -156,7 +159,8 @@ fn DirectionIndex.add_places(self, wanted: u64, steps: StepCount, edit places: L
 // Each is listed once, under the last step in which it differs.
 fn nearby_prefixes(wanted: u64, steps: StepCount) -> List<u64> {
   claim has_nearby(result, wanted, steps)
-  claim result.size <= 15 * steps and cost.steps() <= 50 * steps
+  claim result.size <= 15 * steps
+  claim cost.steps() <= 50 * steps
   claim result.all_distinct(other => other) and not result.has(wanted)
   claim every other in result { is_nearby(other, wanted, steps) }
 
@@ -194,7 +198,8 @@ fn flipped(wanted: u64, flips: Int, from_end: Int) -> u64 {
 
 // Returns the key of each position. Steps past the last value are left as zeros.
 fn keys_of<T: Ordered>(values: [T]) -> List<u32> {
-  claim result.size == values.size and cost.steps() <= 2 * values.size
+  claim result.size == values.size
+  claim cost.steps() <= 2 * values.size
   claim every start in 0..values.size { spells(result[start], values, start, none) }
 
   var keys = List.filled(values.size, u32(0))
