@@ -1,0 +1,49 @@
+#!/bin/sh
+# Releases and runs a program that searches types which the package isn't proved for. An importer's
+# release proves each `proved require` again for its own types, so a change can break it while the
+# package's own proofs still pass.
+set -eu
+
+package=$PWD
+folder=$(mktemp -d)
+trap 'rm -rf "$folder"' EXIT
+cd "$folder"
+
+stet new importer tool empty
+cd importer
+stet add "$package" scope/updown
+cat > src/main.stet <<'END'
+import scope/updown { Index }
+
+type Note = u8 where it <= 127
+type Usd = Decimal(2)
+
+data Version { major: Int, minor: Int }
+Version is Ordered
+
+fn rises<T: Ordered + Owned + Copy>(low: T, high: T) -> List<Size> {
+  Index<T>.new([[low, high, high, low, high]]).find([low, high], :order).map(found => found.start)
+}
+
+fn main() {
+  Console.print("text {rises<Text>("apple", "pear")}")
+  Console.print("decimal {rises<Usd>(1.25, 1.50)}")
+  Console.print("tuple {rises<(Int, F64)>((1, 2.0), (1, 2.5))}")
+  Console.print("list {rises<List<Int>>([1], [1, 0])}")
+  Console.print("record {rises(Version { major: 1, minor: 9 }, Version { major: 2, minor: 0 })}")
+
+  octaves = Index<Note>.new([[60, 72, 0, 115, 127]]).find_with_intervals([0, 12])
+  Console.print("ranged {octaves.map(found => found.start)}")
+}
+END
+stet release
+
+out/main > found.txt
+diff - found.txt <<'END'
+text [0, 3]
+decimal [0, 3]
+tuple [0, 3]
+list [0, 3]
+record [0, 3]
+ranged [0, 3]
+END
