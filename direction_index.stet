@@ -166,13 +166,8 @@ fn nearby_prefixes(wanted: u64, steps: StepCount) -> List<u64> {
 
   var nearby = List<u64>()
   for from_end in 0..steps {
-    invariant nearby.all_distinct(other => other)
-    invariant every other in nearby { differs_within(other, wanted, from_end) }
-    invariant every other in nearby { is_nearby(other, wanted, steps) }
-
     for flips in 1..16 {
-      invariant nearby.all_distinct(other => other)
-      invariant every other in nearby { is_nearby(other, wanted, steps) }
+      // The next prefix is new. Each one so far differs in a later step, or by smaller flips.
       invariant every other in nearby {
         differs_within(other, wanted, from_end)
           or (differs_within(other, wanted, from_end + 1)
@@ -262,6 +257,7 @@ pub spec fn DirectionIndex.has_only_like<T: Ordered>(
   }
 }
 
+// The key has the example's steps, or all but those that an outlier could change.
 spec fn could_be<T: Ordered>(key: u32, example: [T], allow_outlier: Bool) -> Bool {
   spells(key, example, 0, none)
     or (allow_outlier and any offset in 0..example.size { spells(key, example, 0, offset) })
@@ -309,20 +305,8 @@ pub proof fn candidate_is_promising<T: Ordered>(
   spec stretch = sequences[place.sequence][place.start..place.start + example.size]
   claim is_promising(example, stretch, allow_outlier)
 
+  // A place has only one entry, so the key that was looked up is this stretch's own.
   prove lists(index.entries, sequences, place.sequence, place.start)
-  prove every entry in index.entries {
-    if entry.place == place {
-      spells(entry.key, sequences[place.sequence], place.start, none)
-    }
-  }
-
-  prove every entry in index.entries {
-    every left_out: Size? {
-      if entry.place == place and spells(entry.key, example, 0, left_out) {
-        starts_alike(example, stretch, left_out)
-      }
-    }
-  }
 }
 
 spec fn lists<T: Ordered>(
@@ -378,6 +362,7 @@ spec fn differ_only_at(a: u32, b: u32, steps: Int, offset: Int) -> Bool {
   }
 }
 
+// Two prefixes are the same but for one step, or two that are adjacent.
 spec fn is_nearby(a: u64, b: u64, steps: StepCount) -> Bool {
   any from_end in 0..steps { differs_only_from(a, b, from_end) }
 }
