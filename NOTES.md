@@ -18,8 +18,10 @@
 4. In order mode, equal values match only equal values.
 5. The position that's blamed is the offending one: the stretch matches apart from it, and doesn't
    match as it stands.
-6. A stricter occurrence is never ranked after a looser one.
+6. A stricter occurrence is never ranked after a looser one, and those that tie are in order of
+   sequence and then start.
 7. Intervals are exact, however large the integers are.
+8. A search verifies only the stretches that the index can't rule out.
 
 ## Other rules
 - An example of one value matches at every position.

@@ -89,16 +89,19 @@ directions or order. rules.stet defines a match, and proved.stet names the types
   start.
 - Nothing is refused but a NaN or an empty example, and no call panics. A failure for a NaN holds the
   position of the first.
-- A search verifies only the stretches whose first 16 steps have the example's directions. Two
-  adjacent steps may differ only if an outlier is allowed.
-- Looking those up never scans the index. By Stet's count of steps, it takes at most 4 for each place
-  that's proposed and each value of the example, plus 250, or plus 60,000 with an outlier.
+- A search verifies only the stretches whose first 16 steps have the example's directions. If an
+  outlier is allowed, one of those steps or two adjacent ones may differ.
+- A lookup never scans the index. It takes at most 4 units of work, by Stet's `cost.steps()`, for each
+  place that it proposes and each value of the example, plus 250, or plus 60,000 with an outlier. No
+  limit is proved on indexing, verifying or ranking.
 
 So are these laws, in laws.stet.
 
 - A strictly increasing transformation of the sequences, the example or both never changes the list
-  that `find` returns: it has the same occurrences, modes and outliers, in the same order.
-- In order mode, equal values match only equal values.
+  that `find` returns: it has the same occurrences, modes and outliers, in the same order. That's
+  proved within each type, and between Int and F64. A formula that rounds two different floats to
+  the same one isn't strictly increasing.
+- In order mode, equal values match only equal values, apart from an outlier.
 - Intervals are exact, however large the integers are.
 
 This is proved for Int, by directions and order, in outliers.stet.
@@ -108,10 +111,14 @@ This is proved for Int, by directions and order, in outliers.stet.
 
 ## What's only tested
 
-- The wording of each failure, and searches of other types, such as text and tuples.
+- The wording of each failure.
+- That a search verifies each candidate just once.
+- That an outlier among intervals could be replaced by a value that makes the stretch match.
+- Searches of other types: text, decimals, tuples, lists, records and ranged integers.
+  test/importer.sh also checks that a program which searches those can be released.
 
-Whole results are also compared with a slow model, on every short pattern and on generated and long
-ones.
+Whole results are also compared with a slow model: on every short pattern, on generated and long
+ones, across each integer type's range, and on floats that are very close or very large.
 
 One thing is checked at run time: if you give `find` a variable of type `Mode`, your call panics when
 that holds `:intervals`. Use the type `RelativeMode` to rule it out.

@@ -60,7 +60,7 @@ fn in_every_mode<T: Ordered + Owned + Copy + Integer>(search: Search<T>) {
   }
 }
 
-// Values may also be transformed from integers to floats, as a logarithm does, or the other way.
+// Values may also be transformed from integers to floats, or the other way.
 pub proof fn ints_may_become_floats(
   ints: Index<Int>,
   int_example: [Int],
