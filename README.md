@@ -91,9 +91,6 @@ directions or order. rules.stet defines a match, and proved.stet names the types
   position of the first.
 - A search verifies only the stretches whose first 16 steps have the example's directions. If an
   outlier is allowed, one of those steps or two adjacent ones may differ.
-- A lookup never scans the index. It takes at most 4 units of work, by Stet's `cost.steps()`, for each
-  place that it proposes and each value of the example, plus 250, or plus 60,000 with an outlier. No
-  limit is proved on indexing, verifying or ranking.
 
 So are these laws, in laws.stet.
 
@@ -112,7 +109,8 @@ This is proved for Int, by directions and order, in outliers.stet.
 ## What's only tested
 
 - The wording of each failure.
-- That a search verifies each candidate just once.
+- That a search verifies each candidate just once, and that a lookup doesn't scan the index. No limit
+  on time or memory is proved.
 - That an outlier among intervals could be replaced by a value that makes the stretch match.
 - Searches of other types: text, decimals, tuples, lists, records and ranged integers.
   test/importer.sh also checks that a program which searches those can be released.

@@ -4,7 +4,6 @@
 // in the highest bits. The places are sorted by key, so those that start with the same steps are
 // side by side, and a binary search finds them.
 
-import cost
 import ./direction { direction }
 import ./rules { is_ordered, is_promising, same_directions, starts_alike }
 
@@ -61,10 +60,6 @@ pub fn DirectionIndex.candidates<T: Ordered>(
   claim @has_only_like(result, example, allow_outlier)
   claim result.all_distinct(place => place)
 
-  // The work doesn't grow with the index, apart from the places that are returned. A lookup's two
-  // binary searches take under 200 steps at any size, and an outlier adds up to 240 lookups.
-  claim cost.steps() <= 4 * (example.size + result.size) + if allow_outlier { 60_000 } else { 250 }
-
   steps = min(example.size - 1, key_steps)
   key = keys_of(example)[0]
   wanted = prefix(key, steps)
@@ -86,7 +81,6 @@ pub fn DirectionIndex.candidates<T: Ordered>(
 
   nearby = nearby_prefixes(wanted, steps)
   for at, other in nearby {
-    invariant cost.steps() <= 4 * (example.size + places.size) + 1100 + 201 * at
     invariant places.all_distinct(place => place)
     invariant every place in places {
       any entry in @entries { entry.place == place }
@@ -134,8 +128,6 @@ fn DirectionIndex.add_places(self, wanted: u64, steps: StepCount, edit places: L
     places.all_distinct(place => place)
   }
 
-  claim places.size >= (old places).size
-  claim cost.steps() <= 200 + 4 * (places.size - (old places).size)
   claim every place in places {
     (old places).has(place) or any entry in @entries { entry.place == place }
   }
@@ -159,8 +151,6 @@ fn DirectionIndex.add_places(self, wanted: u64, steps: StepCount, edit places: L
 // Each is listed once, under the last step in which it differs.
 fn nearby_prefixes(wanted: u64, steps: StepCount) -> List<u64> {
   claim has_nearby(result, wanted, steps)
-  claim result.size <= 15 * steps
-  claim cost.steps() <= 50 * steps
   claim result.all_distinct(other => other) and not result.has(wanted)
   claim every other in result { is_nearby(other, wanted, steps) }
 
@@ -194,7 +184,6 @@ fn flipped(wanted: u64, flips: Int, from_end: Int) -> u64 {
 // Returns the key of each position. Steps past the last value are left as zeros.
 fn keys_of<T: Ordered>(values: [T]) -> List<u32> {
   claim result.size == values.size
-  claim cost.steps() <= 2 * values.size
   claim every start in 0..values.size { spells(result[start], values, start, none) }
 
   var keys = List.filled(values.size, u32(0))

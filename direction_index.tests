@@ -47,3 +47,12 @@ test "no prefix is looked up twice" (key: u32, steps: StepCount) {
   nearby = nearby_prefixes(wanted, steps)
   expect Set.of(nearby).size == nearby.size and not nearby.has(wanted)
 }
+
+// This takes under a second. If each lookup scanned the entries, it would be far over its limit.
+test "a lookup doesn't scan the index" {
+  set_time_limit(30s)
+  index = DirectionIndex.new([List.filled(500_000, 7) + [8]])
+  for _ in 0..200_000 {
+    expect index.candidates([0, 1]) == [Place { sequence: 0, start: 499_999 }]
+  }
+}
