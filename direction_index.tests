@@ -42,6 +42,14 @@ test "an outlier may change one step or two adjacent ones, and no more" {
   expect proposed.sorted() == [0, 1, 2, 3]
 }
 
+test "the end of a sequence isn't taken for a fall, or for an outlier's step" {
+  sequences: List<List<Int>> = [[1, 2, 3, 4], [5, 6], [7]]
+  index = DirectionIndex.new(sequences)
+  allow_outlier = each(false, true)
+  expect index.candidates([4, 3, 2, 1], allow_outlier) == []
+  expect index.candidates([1, 2, 3, 4, 5], allow_outlier) == []
+}
+
 test "no prefix is looked up twice" (key: u32, steps: StepCount) {
   wanted = prefix(key, steps)
   nearby = nearby_prefixes(wanted, steps)
