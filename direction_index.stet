@@ -298,6 +298,20 @@ pub proof fn candidate_is_promising<T: Ordered>(
   prove lists(index.entries, sequences, place.sequence, place.start)
 }
 
+// A lookup spends no time on a place that's outside the sequences, or too near the end of one to
+// have the example's first 16 steps.
+pub proof fn candidates_have_room<T: Ordered>(
+  sequences: [List<T>],
+  example: [T],
+  allow_outlier: Bool,
+) {
+  require not example.is_empty()
+  claim every place in DirectionIndex.new(sequences).candidates(example, allow_outlier) {
+    place.sequence < sequences.size
+      and place.start + min(example.size - 1, 16) < sequences[place.sequence].size
+  }
+}
+
 spec fn lists<T: Ordered>(
   entries: [Entry],
   sequences: [List<T>],

@@ -1,6 +1,7 @@
 // This file is only here for its proofs. Generic code and laws are proved for the types that
 // they're used with, so it uses them with each type that README.md names.
 
+import ./direction_index { candidates_have_room }
 import ./integer { Integer }
 import ./laws {
   are_transformed, integer_ties_match_only_ties, intervals_are_exact, is_transformed,
@@ -39,6 +40,7 @@ fn by_order<T: Ordered + Owned + Copy>(search: Search<T>) {
 
   // Citing a law has it proved for T, and for any arguments.
   proof {
+    candidates_have_room(sequences, example, allow_outlier)
     ties_match_only_ties(index, example, mode, allow_outlier)
     transforming_changes_nothing(index, example, index, example, mode, allow_outlier)
   }
