@@ -21,7 +21,8 @@
 6. A stricter occurrence is never ranked after a looser one, and those that tie are in order of
    sequence and then start.
 7. Intervals are exact, however large the integers are.
-8. A search verifies only the stretches that the index can't rule out.
+8. A search verifies only the stretches that the index can't rule out, and a lookup never proposes a
+   place whose sequence ends before the steps that it looks up.
 
 ## Other rules
 - An example of one value matches at every position.

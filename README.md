@@ -90,7 +90,8 @@ directions or order. rules.stet defines a match, and proved.stet names the types
 - Nothing is refused but a NaN or an empty example, and no call panics. A failure for a NaN holds the
   position of the first.
 - A search verifies only the stretches whose first 16 steps have the example's directions. If an
-  outlier is allowed, one of those steps or two adjacent ones may differ.
+  outlier is allowed, one of those steps or two adjacent ones may differ. A lookup never proposes a
+  place that's too near the end of its sequence to have those steps.
 
 So are these laws, in laws.stet.
 

@@ -4,11 +4,14 @@
 // in the highest bits. The places are sorted by key, so those that start with the same steps are
 // side by side, and a binary search finds them.
 
-import ./direction { direction }
+import ./direction { Direction, direction }
 import ./rules { is_ordered, is_promising, same_directions, starts_alike }
 
 // A key has two bits for each step. A longer example is looked up by its first steps.
 const key_steps = 16
+
+// The code for a step past the end of a sequence. No direction has it, so no example looks it up.
+const no_step = 0
 
 type StepCount = Int where 0 <= it <= key_steps
 
@@ -31,6 +34,7 @@ pub fn DirectionIndex.new<T: Ordered>(sequences: [List<T>]) -> DirectionIndex {
 
     invariant entries.all_distinct(entry => entry.place)
     invariant every entry in entries { entry.place.sequence < sequence }
+    invariant every entry in entries { is_inside(entry.place, sequences) }
 
     for start, key in keys_of(values) {
       invariant entries.all_distinct(entry => entry.place)
@@ -49,7 +53,7 @@ pub fn DirectionIndex.new<T: Ordered>(sequences: [List<T>]) -> DirectionIndex {
 
 // Returns every place that has the example's directions, once each and in no particular order. With
 // allow_outlier, the two steps that touch any one value may differ. It only compares keys, so the
-// caller has to verify each place, and to drop those that are too near the end of their sequence.
+// caller has to verify each place, and to check that it has room for an example longer than a key.
 pub fn DirectionIndex.candidates<T: Ordered>(
   self,
   example: [T],
@@ -63,6 +67,14 @@ pub fn DirectionIndex.candidates<T: Ordered>(
   steps = min(example.size - 1, key_steps)
   key = keys_of(example)[0]
   wanted = prefix(key, steps)
+  prove every entry in @entries {
+    has_steps(entry.key, steps) == (steps == 0 or last_step(prefix(entry.key, steps)) != no_step)
+  } by {
+    prefix_ends_with_its_last_step(entry.key, steps)
+  }
+
+  proof prefix_ends_with_its_last_step(key, steps)
+
   var places = List<Place>()
   @add_places(wanted, steps, edit places)
   if not allow_outlier {
@@ -88,10 +100,12 @@ pub fn DirectionIndex.candidates<T: Ordered>(
 
     invariant every entry in @entries {
       places.has(entry.place)
-        == (prefix(entry.key, steps) == wanted or nearby[..at].has(prefix(entry.key, steps)))
+        == (prefix(entry.key, steps) == wanted
+          or (nearby[..at].has(prefix(entry.key, steps)) and has_steps(entry.key, steps)))
     }
 
-    @add_places(other, steps, edit places)
+    // An outlier can turn the last step, but it can't stand in for one that's missing.
+    if last_step(other) != no_step { @add_places(other, steps, edit places) }
   }
 
   prove every entry in @entries {
@@ -181,19 +195,22 @@ fn flipped(wanted: u64, flips: Int, from_end: Int) -> u64 {
   wanted ^ (u64(flips) << (2 * from_end))
 }
 
-// Returns the key of each position. Steps past the last value are left as zeros.
+// Returns the key of each position.
 fn keys_of<T: Ordered>(values: [T]) -> List<u32> {
   claim result.size == values.size
   claim every start in 0..values.size { spells(result[start], values, start, none) }
+  claim every start in 0..values.size { ends_after(result[start], values.size - 1 - start) }
 
-  var keys = List.filled(values.size, u32(0))
+  var keys = List.filled(values.size, u32(no_step))
   for at in reverse 1..values.size {
-    code = u32(Int(direction(values[at - 1], values[at])))
+    code = code_of(direction(values[at - 1], values[at]))
     keys[at - 1] = with_first_step(code, keys[at])
   }
 
   keys
 }
+
+fn code_of(step: Direction) -> u32 { u32(Int(step) + 1) }
 
 // Puts a step in front of a key's, and drops the last of those.
 fn with_first_step(code: u32, key: u32) -> u32 {
@@ -207,13 +224,20 @@ fn with_first_step(code: u32, key: u32) -> u32 {
 // The first steps of a key, as a number.
 fn prefix(key: u32, steps: StepCount) -> u64 { u64(key) >> (2 * (key_steps - steps)) }
 
+// The code of a prefix's last step.
+fn last_step(codes: u64) -> u64 { codes & 3 }
+
 // The claims above use these definitions, which are never compiled.
 
-// Every place in the sequences has an entry with the right key.
+// Every place in the sequences has an entry with the right key, and no other place has one.
 pub spec fn DirectionIndex.covers<T: Ordered>(self, sequences: [List<T>]) -> Bool {
-  every sequence in 0..sequences.size {
+  (every sequence in 0..sequences.size {
     every start in 0..sequences[sequence].size { lists(@entries, sequences, sequence, start) }
-  }
+  }) and every entry in @entries { is_inside(entry.place, sequences) }
+}
+
+spec fn is_inside<T>(place: Place, sequences: [List<T>]) -> Bool {
+  place.sequence < sequences.size and place.start < sequences[place.sequence].size
 }
 
 // The places include those of all the entries whose keys could be the example's.
@@ -225,7 +249,9 @@ pub spec fn DirectionIndex.has_all_like<T: Ordered>(
 ) -> Bool {
   every entry in @entries {
     every left_out: Size? {
-      if (allow_outlier or left_out is none) and spells(entry.key, example, 0, left_out) {
+      if (allow_outlier or left_out is none)
+          and has_steps(entry.key, min(example.size - 1, key_steps))
+          and spells(entry.key, example, 0, left_out) {
         places.has(entry.place)
       }
     }
@@ -248,8 +274,9 @@ pub spec fn DirectionIndex.has_only_like<T: Ordered>(
 
 // The key has the example's steps, or all but those that an outlier could change.
 spec fn could_be<T: Ordered>(key: u32, example: [T], allow_outlier: Bool) -> Bool {
-  spells(key, example, 0, none)
-    or (allow_outlier and any offset in 0..example.size { spells(key, example, 0, offset) })
+  has_steps(key, min(example.size - 1, key_steps))
+    and (spells(key, example, 0, none)
+      or (allow_outlier and any offset in 0..example.size { spells(key, example, 0, offset) }))
 }
 
 // A stretch that has the example's directions is among the candidates.
@@ -310,6 +337,11 @@ pub proof fn candidates_have_room<T: Ordered>(
     place.sequence < sequences.size
       and place.start + min(example.size - 1, 16) < sequences[place.sequence].size
   }
+
+  index = DirectionIndex.new(sequences)
+  prove every place in index.candidates(example, allow_outlier) {
+    is_inside(place, sequences) and lists(index.entries, sequences, place.sequence, place.start)
+  }
 }
 
 spec fn lists<T: Ordered>(
@@ -322,6 +354,7 @@ spec fn lists<T: Ordered>(
     entry.place.sequence == sequence
       and entry.place.start == start
       and spells(entry.key, sequences[sequence], start, none)
+      and ends_after(entry.key, sequences[sequence].size - 1 - start)
   }
 }
 
@@ -331,11 +364,25 @@ spec fn spells<T: Ordered>(key: u32, values: [T], start: Int, left_out: Size?) -
     start + step + 1 >= values.size
       or left_out == step
       or left_out == step + 1
-      or step_in(key, step) == Int(direction(values[start + step], values[start + step + 1]))
+      or step_in(key, step) == code_of(direction(values[start + step], values[start + step + 1]))
   }
 }
 
+// The key has this many steps, or as many of them as fit.
+spec fn ends_after(key: u32, count: Int) -> Bool {
+  every step in 0..key_steps { (step_in(key, step) == no_step) == (step >= count) }
+}
+
+// The key has at least this many steps.
+spec fn has_steps(key: u32, count: Int) -> Bool {
+  count <= 0 or (count <= key_steps and step_in(key, count - 1) != no_step)
+}
+
 spec fn step_in(key: u32, step: Int) -> u32 { (key >> (2 * (key_steps - 1 - step))) & 3 }
+
+proof fn prefix_ends_with_its_last_step(key: u32, steps: StepCount) {
+  claim has_steps(key, steps) == (steps == 0 or last_step(prefix(key, steps)) != no_step)
+}
 
 proof fn same_steps_same_prefix(a: u32, b: u32, steps: StepCount) {
   require every step in 0..key_steps { step >= steps or step_in(a, step) == step_in(b, step) }

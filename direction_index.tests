@@ -3,7 +3,7 @@ fn starts(values: List<Int>, example: [Int]) -> List<Int> {
 }
 
 test "a key has the first step in its highest bits" {
-  expect keys_of([1, 5, 5, 2]) == [0x9000_0000, 0x4000_0000, 0, 0]
+  expect keys_of([1, 5, 5, 2]) == [0xe400_0000, 0x9000_0000, 0x4000_0000, 0]
 }
 
 test "only the places with the example's directions are proposed" {

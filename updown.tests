@@ -16,6 +16,10 @@ test "an outlier's candidates are verified only if an outlier is allowed" {
 
 test "a place that's too near the end of its sequence isn't verified" {
   expect verified([4, 3, 2, 1], [3, 2, 1], allow_outlier: false) == [0, 1]
+
+  // A key is too short to rule out the next two places for this example.
+  rising = List.filled_by(20, i => Int(i))
+  expect verified(rising, rising[..19], allow_outlier: false) == [0, 1]
 }
 
 test "a stretch that goes wrong within 16 steps isn't verified" {
