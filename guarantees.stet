@@ -7,6 +7,15 @@ import ./matching { blames_rightly }
 import ./rules { is_ordered, same_directions, same_intervals, same_order }
 import ./updown { BadExample, Mode, Occurrence, Outlier }
 
+// The code ranks modes by the order that they're declared in, so the claims mustn't.
+spec fn strictness(mode: Mode) -> Int {
+  match mode {
+    :directions => 1
+    :order => 2
+    :intervals => 3
+  }
+}
+
 // Whether find, when asked for the loosest mode, accepts a stretch as a match in this mode.
 pub spec fn accepts_relative<T: Ordered>(
   example: [T],
@@ -49,10 +58,11 @@ pub spec fn is_strictest(
     and blames_rightly(outlier, size, left_out => accepts(mode, left_out))
     and every other: Mode {
       if outlier is none {
-        Int(other) <= Int(mode) or not accepts(other, none)
+        strictness(other) <= strictness(mode) or not accepts(other, none)
       } else {
         not accepts(other, none)
-          and (Int(other) <= Int(mode) or every offset in 0..size { not accepts(other, offset) })
+          and (strictness(other) <= strictness(mode)
+            or every offset in 0..size { not accepts(other, offset) })
       }
     }
 }
@@ -130,7 +140,7 @@ pub spec fn belongs_before(a: Occurrence, b: Occurrence) -> Bool {
 
 spec fn is_stricter(a: Occurrence, b: Occurrence) -> Bool {
   if (a.outlier is none) == (b.outlier is none) {
-    Int(a.mode) > Int(b.mode)
+    strictness(a.mode) > strictness(b.mode)
   } else {
     a.outlier is none
   }
