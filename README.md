@@ -87,8 +87,8 @@ directions or order. rules.stet defines a match, and proved.stet names the types
   out, and every position for which that's so is named.
 - No occurrence is ranked before a stricter one, and those that tie are in order of sequence and
   start.
-- Nothing is refused but a NaN or an empty example, and no call panics. A failure for a NaN holds the
-  position of the first.
+- Nothing is refused but a NaN or an empty example, and no call panics or runs forever. A failure for
+  a NaN holds the position of the first.
 - A search verifies only the stretches whose first 16 steps have the example's directions. If an
   outlier is allowed, one of those steps or two adjacent ones may differ. A lookup never proposes a
   place that's too near the end of its sequence to have those steps.

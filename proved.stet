@@ -32,6 +32,7 @@ pub fn search_u64(search: Search<u64>) { in_every_mode(search) }
 // have each caller's release prove it again for their own types, and it can't for all of them.
 fn by_order<T: Ordered + Owned + Copy>(search: Search<T>) {
   claim never panics
+  claim terminates
 
   Search { sequences, example, mode, allow_outlier } = search
   if mode is :intervals { return }
@@ -48,6 +49,7 @@ fn by_order<T: Ordered + Owned + Copy>(search: Search<T>) {
 
 fn in_every_mode<T: Ordered + Owned + Copy + Integer>(search: Search<T>) {
   claim never panics
+  claim terminates
 
   by_order(search)
 
