@@ -83,8 +83,9 @@ directions or order. rules.stet defines a match, and proved.stet names the types
   allowed, ones with an outlier.
 - Whatever is returned lies inside one sequence, and matches in the mode that it names and in no
   stricter way that the call looks for.
-- An outlier is named only if the stretch needs one. The stretch matches once that position is left
-  out, and every position for which that's so is named.
+- An outlier is named only if the stretch needs one. The stretch matches in the mode that it names
+  once that position is left out, and every position for which that's so is named. One that would
+  only mend a looser mode isn't.
 - No occurrence is ranked before a stricter one, and those that tie are in order of sequence and
   start.
 - Nothing is refused but a NaN or an empty example, and no call panics or runs forever. A failure for
@@ -99,6 +100,9 @@ So are these laws, in laws.stet.
   that `find` returns: it has the same occurrences, modes and outliers, in the same order. That's
   proved within each type, and between Int and F64. A formula that rounds two different floats to
   the same one isn't strictly increasing.
+- By directions or order, `find_with_intervals` returns the same stretches as `find`, and the same
+  ones need an outlier. So a transformation doesn't change those either, though it can change their
+  modes, their ranks and the positions that are blamed.
 - In order mode, equal values match only equal values, apart from an outlier.
 - Intervals are exact, however large the integers are.
 

@@ -296,3 +296,48 @@ proof fn one_description<T: Ordered, U: Ordered>(
     }
   }
 }
+
+// By directions or order, looking at intervals finds the same stretches, and the same ones need an
+// outlier. So a transformation doesn't change those either.
+pub proof fn both_calls_find_the_same<T: Ordered + Owned + Integer>(
+  index: Index<T>,
+  example: [T],
+  mode: RelativeMode,
+  allow_outlier: Bool,
+) {
+  claim if not example.is_empty() {
+    same_stretches(
+      index.find(example, mode, allow_outlier),
+      index.find_with_intervals(example, mode, allow_outlier),
+    )
+  }
+
+  if example.is_empty() { return }
+  plain = index.find(example, mode, allow_outlier)
+  ranked = index.find_with_intervals(example, mode, allow_outlier)
+  prove every each in plain { has_stretch(ranked, each) } by {
+    place = Place { sequence: each.sequence, start: each.start }
+    stretch = index.sequences[place.sequence][place.start..place.start + example.size]
+    prove accepts_integers(example, mode, stretch, each.mode, each.outlier?.offset)
+  }
+
+  prove every each in ranked { has_stretch(plain, each) } by {
+    place = Place { sequence: each.sequence, start: each.start }
+    stretch = index.sequences[place.sequence][place.start..place.start + example.size]
+    prove accepts_integers(example, mode, stretch, each.mode, each.outlier?.offset)
+    looser: Mode = if each.mode is :intervals { :order } else { each.mode }
+    prove accepts_relative(example, mode, stretch, looser, each.outlier?.offset)
+  }
+}
+
+spec fn same_stretches(a: [Occurrence], b: [Occurrence]) -> Bool {
+  (every each in a { has_stretch(b, each) }) and every each in b { has_stretch(a, each) }
+}
+
+spec fn has_stretch(found: [Occurrence], wanted: Occurrence) -> Bool {
+  any each in found {
+    each.sequence == wanted.sequence
+      and each.start == wanted.start
+      and (each.outlier is none) == (wanted.outlier is none)
+  }
+}

@@ -4,8 +4,8 @@
 import ./direction_index { candidates_have_room }
 import ./integer { Integer }
 import ./laws {
-  are_transformed, integer_ties_match_only_ties, intervals_are_exact, is_transformed,
-  ties_match_only_ties, transforming_changes_nothing,
+  are_transformed, both_calls_find_the_same, integer_ties_match_only_ties, intervals_are_exact,
+  is_transformed, ties_match_only_ties, transforming_changes_nothing,
 }
 import ./updown { Index, Mode, RelativeMode }
 
@@ -61,6 +61,9 @@ fn in_every_mode<T: Ordered + Owned + Copy + Integer>(search: Search<T>) {
   proof {
     integer_ties_match_only_ties(index, example, mode, allow_outlier)
     intervals_are_exact(index, example, mode, allow_outlier)
+    if mode is not :intervals {
+      both_calls_find_the_same(index, example, mode, allow_outlier)
+    }
   }
 }
 

@@ -142,6 +142,14 @@ test "both are named when either of two values could be the outlier" {
   expect outliers(found) == [Outlier { offset: 1, other_offset: 2 }]
 }
 
+test "the positions that are blamed are those of the mode that's named" {
+  index = index_of([0, 25, 20, 30])
+  by_order = index.find([0, 10, 20, 30], :order, allow_outlier: true)
+  expect outliers(by_order) == [Outlier { offset: 1, other_offset: 2 }]
+  expect index.find_with_intervals([0, 10, 20, 30], :order, allow_outlier: true)
+    == [Occurrence { sequence: 0, start: 0, mode: :intervals, outlier: Outlier { offset: 1 } }]
+}
+
 test "a broken tie counts as an outlier" {
   found = index_of([5, 8, 5, 9, 6]).find([1, 2, 1, 3, 1], :order, allow_outlier: true)
   expect outliers(found) == [Outlier { offset: 4 }]
