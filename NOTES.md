@@ -28,6 +28,7 @@
 - An example of one value matches at every position.
 - A float's two zeros are equal, and its infinities are ordinary values.
 - An outlier's replacement needn't be of the values' type. Between 3 and 4 there's taken to be room
-  for another value, or doubling every value would change the matches.
+  for another value, or doubling every value would change the matches. It may be out of the type's
+  range too, so among u8s, 250 255 0 has the intervals of 0 5 10 but for its last value.
 - Each stretch is returned once, under its best rank. So one that has the exact directions, and the
   intervals but for one value, is an exact `:directions` match when that mode is asked for.

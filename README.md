@@ -106,17 +106,17 @@ So are these laws, in laws.stet.
 - In order mode, equal values match only equal values, apart from an outlier.
 - Intervals are exact, however large the integers are.
 
-This is proved for Int, by directions and order, in outliers.stet.
+These are proved for Int, in every mode, in outliers.stet.
 
-- A stretch matches with a position left out just when some other value there would make it match.
-  That value may have to lie between two integers.
+- If another Int at one position would make a stretch match, it matches with that position left out.
+- If it matches with a position left out, some number there would make it match. That may have to lie
+  between two integers, or outside Int's range.
 
 ## What's only tested
 
 - The wording of each failure.
 - That a search verifies each candidate just once, and that a lookup doesn't scan the index. No limit
   on time or memory is proved.
-- That an outlier among intervals could be replaced by a value that makes the stretch match.
 - Searches of other types: text, decimals, tuples, lists, records and ranged integers.
   test/importer.sh also checks that a program which searches those can be released.
 

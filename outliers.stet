@@ -1,7 +1,7 @@
 // Shows that rules.stet is right about outliers. It defines one by leaving an offset out, while a
 // caller means that another value there would make the stretch match. Nothing here is compiled.
 
-import ./rules { same_directions, same_order }
+import ./rules { same_directions, same_intervals, same_order }
 
 // If changing one value gives a match, then so does leaving it out.
 pub proof fn mendable_is_accepted(example: [Int], stretch: [Int], offset: Size, value: Int) {
@@ -10,6 +10,18 @@ pub proof fn mendable_is_accepted(example: [Int], stretch: [Int], offset: Size, 
   spec changed = stretch.with_item_at(offset, value)
   claim if same_directions(example, changed, none) { same_directions(example, stretch, offset) }
   claim if same_order(example, changed, none) { same_order(example, stretch, offset) }
+}
+
+// This is a lemma of its own because same_intervals limits one to values that fit in an Int.
+pub proof fn mendable_intervals_are_accepted(
+  example: [Int],
+  stretch: [Int],
+  offset: Size,
+  value: Int,
+) {
+  require stretch.size == example.size, offset < example.size
+  require is_transposition(example, stretch.with_item_at(offset, value))
+  claim same_intervals(example, stretch, offset)
 }
 
 // If leaving a value out gives a match, then so does changing it, once there's room to.
@@ -39,6 +51,21 @@ pub proof fn order_can_be_mended(example: [Int], stretch: [Int], offset: Size) {
   // The new value goes beside the one that's nearest to it in the example.
   beside = if example.size == 1 { 0 } else { nearest(example, offset, example.size) }
   prove same_order(example, mended(example, stretch, offset, beside), none)
+}
+
+pub proof fn intervals_can_be_mended(example: [Int], stretch: [Int], offset: Size) {
+  require stretch.size == example.size, offset < example.size
+  require same_intervals(example, stretch, offset)
+
+  // The new value is the example's, transposed as far as any other value is.
+  spec other = if offset == 0 { example.size - 1 } else { 0 }
+  spec value = example[offset] + stretch[other] - example[other]
+  claim is_transposition(example, stretch.with_item_at(offset, value))
+}
+
+// Unlike same_intervals, this allows a value that's too large for an Int, as a new one may be.
+spec fn is_transposition(example: [Int], stretch: [Int]) -> Bool {
+  every at in 0..example.size { stretch[at] - example[at] == stretch[0] - example[0] }
 }
 
 // Doubles the stretch, which leaves room between any two values. Then puts the value at the offset

@@ -133,6 +133,14 @@ test "a wrong note is named, wherever it is" {
   expect outliers(index.find_with_intervals(tune, allow_outlier: true)) == [Outlier { offset }]
 }
 
+test "the right value for an outlier may be outside its type's range" {
+  found = Index<u8>.new([[250, 255, 0]]).find_with_intervals([0, 5, 10], allow_outlier: true)
+  expect outliers(found) == [Outlier { offset: 2 }]
+
+  wide = index_of([2, 0]).find_with_intervals([Int.min_value() + 5, 3], allow_outlier: true)
+  expect outliers(wide) == [Outlier { offset: 0, other_offset: 1 }]
+}
+
 test "two wrong values are too many" {
   expect index_of([9, 2, 3, 4, 0]).find([1, 2, 3, 4, 5], :order, allow_outlier: true) == []
 }
