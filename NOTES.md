@@ -10,6 +10,14 @@
   `find` never looks at intervals, and `find_with_intervals` is there for a caller who wants that.
 - **Which is stricter, an exact match in a loose mode or a strict one with an outlier?** The exact
   one, so that allowing an outlier only adds to the end of the results.
+- **Should giving `find` a `Mode` be a compile error?** Today it compiles and releases, and the
+  caller panics if the mode is `:intervals`, as in `for mode in Mode.all { index.find(example, mode) }`.
+  Making `RelativeMode` a separate type would rule that out, but would break the callers who pass a
+  `Mode` safely, or give one `RelativeMode` to both searches.
+- **Should callers' own integer types have intervals?** Today a `distinct u8`, a Decimal or an i128
+  is refused at compile time, and callers can't write generic code over `find_with_intervals`, since
+  they can't name the `Integer` trait. Exporting it would let them write that code, and add their
+  distinct types, but then exact intervals would depend on their code too.
 
 ## Rules that must always hold
 1. Every occurrence is found, once, even if it overlaps another.

@@ -44,6 +44,9 @@ demo/main.stet is a longer example. Build it with `stet build demo/main.stet -o 
 
 A search fails if the example is empty or holds a NaN. Positions count from 0.
 
+`find_with_intervals` takes the built-in integers and their ranges, such as `u8 where it <= 127`.
+Convert a distinct type first, and for a Decimal use its `units`.
+
 | Mode | A stretch matches if | For the example 1 3 2 |
 |-|-|-|
 | `:directions` | each step goes up, goes down or stays level as the example's does | 5 9 0 |
@@ -124,4 +127,5 @@ Whole results are also compared with a slow model: on every short pattern, on ge
 ones, across each integer type's range, and on floats that are very close or very large.
 
 One thing is checked at run time: if you give `find` a variable of type `Mode`, your call panics when
-that holds `:intervals`. Use the type `RelativeMode` to rule it out.
+that holds `:intervals`. Use the type `RelativeMode` to rule it out. `RelativeMode.of(mode)` converts
+a mode that a user chose, and is none for `:intervals`.

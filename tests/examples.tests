@@ -1,6 +1,6 @@
 // Worked examples, which use the package as its callers do.
 
-import updown { Index, Occurrence, Outlier, UnorderedValue }
+import updown { Index, Mode, Occurrence, Outlier, RelativeMode, UnorderedValue }
 
 fn index_of(values: [Int]) -> Index<Int> { Index<Int>.new([values.list()]) }
 
@@ -48,6 +48,20 @@ test "a NaN is refused, wherever it is" {
   expect Index<F64>.new([[1.0], [2.0, 3.0, nan]]) fails UnorderedValue { sequence: 1, position: 2 }
   expect Index<(Int, F64)>.new([[(1, nan)]]) fails UnorderedValue { sequence: 0, position: 0 }
   expect Index<F64>.new([[1.0]]).find([1.0, nan], :directions) fails :unordered_value(1)
+}
+
+data Reading { day: Int, level: F32 }
+Reading is Ordered
+
+test "a NaN is refused inside a list, a record or a shared value" {
+  nan = 0.0 / 0.0
+  expect Index<List<F64>>.new([[[1.0], [2.0, nan]]]) fails UnorderedValue { position: 1, .. }
+  expect Index<Reading>.new([[Reading { day: 1, level: F32(nan) }]]) fails UnorderedValue { .. }
+  expect Index<Frozen<F64>>.new([[Frozen.of(nan)]]) fails UnorderedValue { .. }
+}
+
+test "a mode that's chosen at run time can be checked before it's given to find" {
+  expect Mode.all.filter(mode => RelativeMode.of(mode) is not none) == [:directions, :order]
 }
 
 test "an empty example is refused" {
