@@ -67,6 +67,8 @@ pub fn DirectionIndex.candidates<T: Ordered>(
   steps = min(example.size - 1, key_steps)
   key = keys_of(example)[0]
   wanted = prefix(key, steps)
+
+  // A prefix's last code says whether its key has all the steps, as the example's own key does.
   prove every entry in @entries {
     has_steps(entry.key, steps) == (steps == 0 or last_step(prefix(entry.key, steps)) != no_step)
   } by {

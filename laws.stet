@@ -315,12 +315,15 @@ pub proof fn both_calls_find_the_same<T: Ordered + Owned + Integer>(
   if example.is_empty() { return }
   plain = index.find(example, mode, allow_outlier)
   ranked = index.find_with_intervals(example, mode, allow_outlier)
+
+  // Whatever find accepts, find_with_intervals accepts in the same mode.
   prove every each in plain { has_stretch(ranked, each) } by {
     place = Place { sequence: each.sequence, start: each.start }
     stretch = index.sequences[place.sequence][place.start..place.start + example.size]
     prove accepts_integers(example, mode, stretch, each.mode, each.outlier?.offset)
   }
 
+  // A stretch that has the example's intervals has its order too, so find accepts it.
   prove every each in ranked { has_stretch(plain, each) } by {
     place = Place { sequence: each.sequence, start: each.start }
     stretch = index.sequences[place.sequence][place.start..place.start + example.size]

@@ -81,6 +81,7 @@ pub proof fn intervals_imply_order<T: Integer>(example: [T], stretch: [T], left_
       if same_distance(example, stretch, i, j) { compares_alike(example, stretch, i, j) }
     }
   } by {
+    // It's interval_to that claims what the sign means.
     prove stretch[i].interval_to(stretch[j]) == example[i].interval_to(example[j])
   }
 }
