@@ -44,8 +44,8 @@ demo/main.stet is a longer example. Build it with `stet build demo/main.stet -o 
 
 A search fails if the example is empty or holds a NaN. Positions count from 0.
 
-`find_with_intervals` takes the built-in integers and their ranges, such as `u8 where it <= 127`.
-Convert a distinct type first, and for a Decimal use its `units`.
+`find_with_intervals` takes Int, i8 to i32, u8 to u64 and their ranges, such as
+`u8 where it <= 127`. Convert a distinct type first, and for a Decimal use its `units`.
 
 | Mode | A stretch matches if | For the example 1 3 2 |
 |-|-|-|
