@@ -3,6 +3,8 @@
 
 pub module
 
+part paced_index
+
 import ./direction_index { DirectionIndex, Place, candidate_is_promising, match_is_a_candidate }
 import ./guarantees {
   accepts_integers, accepts_relative, all_are_right, is_first_unordered, is_ranked, is_strictest,
@@ -10,6 +12,7 @@ import ./guarantees {
 }
 import ./integer { Integer }
 import ./matching { Fit, Pattern }
+import ./pace { Point, reduce, values_at }
 import ./rules { is_ordered, is_promising, same_directions }
 
 // From the loosest to the strictest. A stretch that matches in one mode matches in those before it.
@@ -67,9 +70,7 @@ pub fn Index.new(take sequences: List<List<T>>) -> Index<T> fails UnorderedValue
       and is_first_unordered((old sequences)[sequence], position)
   }
 
-  for sequence, values in sequences {
-    if find_unordered(values) is some(position) { fail UnorderedValue { sequence, position } }
-  }
+  check_sequences(sequences)
 
   places = DirectionIndex.new(sequences)
   Index { sequences, places }
@@ -293,6 +294,12 @@ fn better(one: Grade?, other: Grade?) -> Grade? {
   a = one else return other
   b = other else return one
   if rank(a.mode, a.outlier) < rank(b.mode, b.outlier) { a } else { b }
+}
+
+fn check_sequences<T: Ordered>(sequences: [List<T>]) {
+  for sequence, values in sequences {
+    if find_unordered(values) is some(position) { fail UnorderedValue { sequence, position } }
+  }
 }
 
 fn check_example<T: Ordered>(example: [T]) {

@@ -1,0 +1,69 @@
+// Worked examples of searches at a pace, which use the package as its callers do.
+
+import updown { Outlier, Pace, PacedIndex, PacedOccurrence, UnorderedValue }
+
+fn index_of(values: [Int], pace: Pace) -> PacedIndex<Int> {
+  PacedIndex<Int>.new([values.list()], pace)
+}
+
+fn extents(found: [PacedOccurrence]) -> List<(Int, Int)> {
+  found.map(each => (Int(each.start), Int(each.last)))
+}
+
+test "a tune is found however long its notes are held" {
+  sung: List<Int> = [55, 67, 67, 69, 71, 71, 71, 60]
+  index = index_of(sung, Pace.held())
+  found = index.find_with_intervals([60, 62, 62, 64])
+  expect found == [PacedOccurrence { sequence: 0, start: 1, last: 6, mode: :intervals }]
+  expect index.point_positions(found[0]) == [1, 3, 4]
+  expect index.sequences == [sung]
+}
+
+test "a wrong note counts once, however long it's held" {
+  index = index_of([60, 60, 62, 62, 62, 63, 63, 65, 67], Pace.held())
+  tune: List<Int> = [50, 52, 54, 55, 57]
+  outlier = Outlier { offset: 5 }
+  expect index.find_with_intervals(tune, allow_outlier: true)
+    == [PacedOccurrence { sequence: 0, start: 0, last: 8, mode: :intervals, outlier }]
+  expect index.find_with_intervals(tune) == []
+}
+
+test "both offsets of an outlier count positions from the result's start" {
+  index = index_of([9, 9, 1, 1, 3, 3, 3, 2, 2, 4, 4], Pace.held())
+  outlier = Outlier { offset: 2, other_offset: 5 }
+  expect index.find([1, 2, 3, 4], :order, allow_outlier: true)
+    == [PacedOccurrence { sequence: 0, start: 2, last: 10, mode: :order, outlier }]
+}
+
+test "an example of one point is found at every point" {
+  index = PacedIndex<Int>.new([[4, 4, 7], [], [5, 5, 5]], Pace.held())
+  expect index.find([8, 8], :order).map(each => (each.sequence, each.start, each.last))
+    == [(0, 0, 1), (0, 2, 2), (2, 0, 2)]
+}
+
+test "a NaN is reported at its position in what the caller gave" {
+  nan = 0.0 / 0.0
+  pace = Pace.held()
+  expect PacedIndex<F64>.new([[1.0, 1.0, 2.0, 3.0, nan]], pace) fails UnorderedValue {
+    sequence: 0,
+    position: 4,
+  }
+
+  expect PacedIndex<F64>.new([[1.0]], pace).find([1.0, 1.0, nan], :order) fails :unordered_value(2)
+}
+
+test "an empty example is refused at a pace too" {
+  index = index_of([1, 2], Pace.held())
+  expect index.find([], :directions) fails :empty
+  expect index.find_with_intervals([]) fails :empty
+}
+
+test "any ordered values can be searched at a pace" {
+  pace = Pace.held()
+  words = PacedIndex<Text>.new([["pear", "pear", "apple", "fig", "fig"]], pace)
+  expect extents(words.find(["a", "b"], :order)) == [(2, 4)]
+
+  // A float's two zeros are equal, so they're one point.
+  floats = PacedIndex<F64>.new([[0.0, -0.0, F64.infinity(), F64.infinity()]], pace)
+  expect extents(floats.find([1.0, 2.0], :order)) == [(0, 3)]
+}
