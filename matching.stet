@@ -4,7 +4,7 @@
 // to. An outlier has to be one end of any conflict, so there are only two offsets to try leaving
 // out.
 
-import ./direction { direction }
+import ./direction { direction, is_turn }
 import ./integer { Integer }
 import ./rules {
   compares_alike, is_ordered, same_directions, same_distance, same_intervals, same_order,
@@ -162,13 +162,6 @@ fn same_step<T: Ordered>(example: [T], stretch: [T], from: Size, to: Size) -> Bo
   require stretch.size == example.size, from < example.size, to < example.size
 
   direction(stretch[from], stretch[to]) == direction(example[from], example[to])
-}
-
-fn is_turn<T: Ordered>(values: [T], at: Size) -> Bool {
-  require 0 < at < values.size - 1
-
-  steps = (direction(values[at - 1], values[at]), direction(values[at], values[at + 1]))
-  steps is (:up, :down) | (:down, :up)
 }
 
 // The claims above use these definitions, which are never compiled.

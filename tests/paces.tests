@@ -6,6 +6,8 @@ fn index_of(values: [Int], pace: Pace) -> PacedIndex<Int> {
   PacedIndex<Int>.new([values.list()], pace)
 }
 
+fn each_pace() -> Pace { each(Pace.held(), Pace.turns()) }
+
 fn extents(found: [PacedOccurrence]) -> List<(Int, Int)> {
   found.map(each => (Int(each.start), Int(each.last)))
 }
@@ -35,15 +37,35 @@ test "both offsets of an outlier count positions from the result's start" {
     == [PacedOccurrence { sequence: 0, start: 2, last: 10, mode: :order, outlier }]
 }
 
+test "a head and shoulders is found however long its legs are" {
+  index = index_of([10, 12, 15, 13, 16, 18, 20, 20, 17, 14, 17, 11, 9], Pace.turns())
+  found = index.find([2, 5, 3, 7, 4, 6, 1], :order)
+  expect extents(found) == [(0, 12)]
+  expect index.point_positions(found[0]) == [0, 2, 3, 6, 9, 10, 12]
+}
+
+test "at turns, the example is reduced too, and results are ranked as usual" {
+  index = index_of([1, 2, 5, 3, 0, 4, 4, 9, 6], Pace.turns())
+  found = index.find([1, 2, 3, 2], :directions)
+  expect found.map(each => (each.start, each.last, each.mode))
+    == [(4, 8, :order), (0, 4, :directions)]
+  expect found.map(each => index.point_positions(each)) == [[4, 7, 8], [0, 2, 4]]
+}
+
+test "a leg is taken whole, so an excerpt that's cut in mid-leg may not match its source" {
+  prices: List<Int> = [1, 5, 9, 3]
+  expect index_of(prices, Pace.turns()).find(prices[1..], :order) == []
+}
+
 test "an example of one point is found at every point" {
-  index = PacedIndex<Int>.new([[4, 4, 7], [], [5, 5, 5]], Pace.held())
+  index = PacedIndex<Int>.new([[4, 4, 7], [], [5, 5, 5]], each_pace())
   expect index.find([8, 8], :order).map(each => (each.sequence, each.start, each.last))
     == [(0, 0, 1), (0, 2, 2), (2, 0, 2)]
 }
 
 test "a NaN is reported at its position in what the caller gave" {
   nan = 0.0 / 0.0
-  pace = Pace.held()
+  pace = each_pace()
   expect PacedIndex<F64>.new([[1.0, 1.0, 2.0, 3.0, nan]], pace) fails UnorderedValue {
     sequence: 0,
     position: 4,
@@ -53,13 +75,13 @@ test "a NaN is reported at its position in what the caller gave" {
 }
 
 test "an empty example is refused at a pace too" {
-  index = index_of([1, 2], Pace.held())
+  index = index_of([1, 2], each_pace())
   expect index.find([], :directions) fails :empty
   expect index.find_with_intervals([]) fails :empty
 }
 
 test "any ordered values can be searched at a pace" {
-  pace = Pace.held()
+  pace = each_pace()
   words = PacedIndex<Text>.new([["pear", "pear", "apple", "fig", "fig"]], pace)
   expect extents(words.find(["a", "b"], :order)) == [(2, 4)]
 
