@@ -1,22 +1,29 @@
 // Reduces a sequence to points, so that a shape can be found however long its parts last.
 
 import ./direction { is_turn }
+import ./wiggles { Reach, find_wiggles }
 
 // How to reduce a sequence.
-pub type Pace { keeps_only_turns: Bool }
+pub type Pace { keeps_only_turns: Bool, reach: Reach = 0 }
 
 // For tunes. Each run of equal neighboring values is one point.
 pub fn Pace.held() -> Pace { Pace { keeps_only_turns: false } }
 
-// For prices. Of the held points, it keeps the first, the last, the peaks and the valleys.
-pub fn Pace.turns() -> Pace { Pace { keeps_only_turns: true } }
+// For prices. Of the held points, it keeps the first, the last, the peaks and the valleys. But
+// first it drops each that has both a higher and a lower one within the reach, which is counted in
+// held points on either side, and joins the equal neighbors that this leaves.
+pub fn Pace.turns(reach: Reach = 0) -> Pace { Pace { keeps_only_turns: true, reach } }
+
+// An example has no noise to ignore, so it's reduced with a reach of 0.
+pub fn for_examples(pace: Pace) -> Pace { Pace { ..pace, reach: 0 } }
 
 // Two positions in a sequence, which both hold the point's value.
 pub data Point { first: Size, last: Size }
 
 pub fn reduce<T: Ordered + Copy>(values: [T], pace: Pace) -> List<Point> {
   held = join_equal(values, List.filled_by(values.size, at => Point { first: at, last: at }))
-  if pace.keeps_only_turns { turning_points(values, held) } else { held }
+  if not pace.keeps_only_turns { return held }
+  turning_points(values, join_equal(values, drop_wiggles(values, held, pace.reach)))
 }
 
 pub fn values_at<T: Copy>(values: [T], points: [Point]) -> List<T> {
@@ -35,6 +42,11 @@ fn join_equal<T: Ordered>(values: [T], points: [Point]) -> List<Point> {
   }
 
   runs
+}
+
+fn drop_wiggles<T: Ordered + Copy>(values: [T], points: [Point], reach: Reach) -> List<Point> {
+  is_wiggle = find_wiggles(values_at(values, points), reach)
+  keep_where(points, at => not is_wiggle[at])
 }
 
 // Keeps the first point, the last, the peaks and the valleys.

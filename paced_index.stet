@@ -3,7 +3,11 @@
 
 part of updown
 
+// Either Pace.held() or Pace.turns(reach: 0).
 pub type Pace = pace.Pace
+
+// How long a wiggle to ignore. It's any Int from 0 up.
+pub type Reach = wiggles.Reach
 
 // Some consecutive points of one sequence. It's a type of its own because one more field in
 // Occurrence would break the callers who build that or take it apart, and cost them memory.
@@ -69,7 +73,7 @@ fn PacedIndex.shape_of(self, example: [T]) -> List<T> fails BadExample {
   // This comes first so that a NaN is reported at its position in what the caller gave.
   check_example(example)
 
-  values_at(example, reduce(example, @pace))
+  values_at(example, reduce(example, for_examples(@pace)))
 }
 
 // Takes an occurrence that's counted in points, and counts it in the caller's positions.

@@ -12,8 +12,9 @@ import ./guarantees {
 }
 import ./integer { Integer }
 import ./matching { Fit, Pattern }
-import ./pace { Point, reduce, values_at }
+import ./pace { Point, for_examples, reduce, values_at }
 import ./rules { is_ordered, is_promising, same_directions }
+import ./wiggles
 
 // From the loosest to the strictest. A stretch that matches in one mode matches in those before it.
 pub type Mode =

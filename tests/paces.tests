@@ -57,6 +57,42 @@ test "a leg is taken whole, so an excerpt that's cut in mid-leg may not match it
   expect index_of(prices, Pace.turns()).find(prices[1..], :order) == []
 }
 
+test "a reach says how long a wiggle to ignore" {
+  prices: List<Int> = [1, 4, 3, 6, 9, 7, 8, 5, 2]
+  expect extents(index_of(prices, Pace.turns(each(0, 1))).find([1, 3, 2], :order))
+    == [(0, 2), (2, 5)]
+
+  index = index_of(prices, Pace.turns(reach: 2))
+  found = index.find([1, 3, 2], :order)
+  expect extents(found) == [(0, 8)]
+  expect index.point_positions(found[0]) == [0, 4, 8]
+}
+
+test "a reach that's longer than a sequence leaves its lowest and highest values" {
+  index = index_of([1, 4, 3, 6, 9, 7, 8, 5, 2], Pace.turns(each(1_000, Int.max_value())))
+  expect index.find([1, 3, 2], :order) == []
+  expect extents(index.find([0], :order)) == [(0, 0), (4, 4)]
+}
+
+test "equal points join when the wiggle between them is dropped" {
+  index = index_of([2, 1, 5, 9, 8, 9, 4, 3], Pace.turns(reach: 2))
+  found = index.find([1, 3, 2], :order)
+  expect extents(found) == [(1, 7)]
+  expect index.point_positions(found[0]) == [1, 3, 7]
+  expect extents(index.find([0], :order)) == [(1, 1), (3, 5), (7, 7)]
+}
+
+test "a reach counts held points, and stops at the end of its sequence" {
+  index = PacedIndex<Int>.new([[1, 4, 3, 3, 3, 6], [9, 0]], Pace.turns(reach: 2))
+  expect index.find([0], :order).map(each => (each.sequence, each.start))
+    == [(0, 0), (0, 5), (1, 0), (1, 1)]
+}
+
+test "an example keeps its wiggles, whatever the index's reach" {
+  index = index_of([1, 2, 3, 7, 6, 5, 4, 5, 6, 9], Pace.turns(reach: 2))
+  expect extents(index.find([1, 3, 2, 4], :order)) == [(0, 9)]
+}
+
 test "an example of one point is found at every point" {
   index = PacedIndex<Int>.new([[4, 4, 7], [], [5, 5, 5]], each_pace())
   expect index.find([8, 8], :order).map(each => (each.sequence, each.start, each.last))

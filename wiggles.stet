@@ -1,0 +1,36 @@
+// Finds the values that have both a higher and a lower one nearby, in a time that doesn't depend on
+// how far nearby reaches.
+
+import ./direction { Direction, direction }
+
+// How far to look on each side of a value.
+pub type Reach = Int where it >= 0
+
+// Says of each value whether there's both a higher and a lower one within the reach.
+pub fn find_wiggles<T: Ordered + Copy>(values: [T], reach: Reach) -> List<Bool> {
+  has_higher = look_both_ways(values, :up, reach)
+  has_lower = look_both_ways(values, :down, reach)
+  List.filled_by(values.size, at => has_higher[at] and has_lower[at])
+}
+
+// Says of each value whether one within the reach lies in the given direction from it.
+fn look_both_ways<T: Ordered + Copy>(values: [T], way: Direction, reach: Reach) -> List<Bool> {
+  before = look_back(values, way, reach)
+  after = look_back(values.reversed(), way, reach)
+  List.filled_by(values.size, at => before[at] or after[values.size - 1 - at])
+}
+
+// The same, among the earlier values alone.
+fn look_back<T: Ordered>(values: [T], way: Direction, reach: Reach) -> List<Bool> {
+  // For each value so far, the position of the nearest such one at any distance, or else -1.
+  var nearest = List<Int>()
+  for at, value in values {
+    // If a value won't do, nor will any that its own search passed over. Later searches jump over
+    // these in turn, so there are no more jumps in all than there are values.
+    var other = at - 1
+    while other >= 0 and direction(value, values[other]) != way { other = nearest[other] }
+    nearest.push(other)
+  }
+
+  List.filled_by(values.size, at => nearest[at] >= 0 and at - nearest[at] <= reach)
+}
