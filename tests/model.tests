@@ -52,7 +52,7 @@ fn blame(example: [i128], stretch: [i128], mode: Mode) -> Outlier? {
 }
 
 // The modes are listed from the strictest to the loosest that's wanted.
-fn model(
+pub fn model(
   index: Index<Int>,
   example: [Int],
   modes: [Mode],
@@ -94,7 +94,7 @@ fn expect_agreement(index: Index<Int>, example: [Int]) {
 }
 
 // Every list of the given size whose values are below the base.
-fn all_lists(size: Int, base: Int) -> List<List<Int>> {
+pub fn all_lists(size: Int, base: Int) -> List<List<Int>> {
   List.filled_by(base.pow(size), n => List.filled_by(size, digit => n / base.pow(digit) % base))
 }
 
@@ -105,7 +105,7 @@ test "every short example agrees with the model on every short sequence" {
   for example in all_lists(size, size) { expect_agreement(index, example) }
 }
 
-type Small = Int where 0 <= it <= 4
+pub type Small = Int where 0 <= it <= 4
 
 test "generated sequences agree with the model" (lists: List<List<Small>>, example: List<Small>) {
   if example.is_empty() { return }
@@ -142,7 +142,7 @@ test "altered copies of a long example agree with the model" {
   expect_agreement(Index<Int>.new(sequences), example)
 }
 
-fn stretched(value: Small) -> F64 { F64(value).exp() - 20.0 }
+pub fn stretched(value: Small) -> F64 { F64(value).exp() - 20.0 }
 
 test "an increasing transformation changes nothing" (values: List<Small>, example: List<Small>) {
   if example.is_empty() { return }

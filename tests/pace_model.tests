@@ -1,0 +1,214 @@
+// Compares searches at a pace with a slow model, which is written from the ticket's words. Then
+// tries the rules that must hold at a pace, without the model.
+
+import random
+import updown { Index, Mode, Outlier, Pace, PacedIndex, PacedOccurrence, Reach, RelativeMode }
+import ./model { Small, all_lists, model, stretched }
+
+type ModelPace = held | turns(Reach)
+
+fn ModelPace.real(self) -> Pace {
+  match self {
+    :held => Pace.held()
+    :turns(reach) => Pace.turns(reach)
+  }
+}
+
+data Point { value: Int, first: Size, last: Size }
+
+fn join(points: [Point]) -> List<Point> {
+  points
+    .chunks_by(point => point.value)
+    .map(run => Point { ..run[0], last: run[run.size - 1].last })
+}
+
+fn reduce(values: [Int], pace: ModelPace) -> List<Point> {
+  held = join(List.filled_by(values.size, at => Point { value: values[at], first: at, last: at }))
+  :turns(reach) = pace else return held
+
+  var left = List<Point>()
+  for at, point in held {
+    var has_higher = false, has_lower = false
+    for other_at, other in held {
+      if (other_at - at).abs() > reach { continue }
+      if other.value > point.value { has_higher = true }
+      if other.value < point.value { has_lower = true }
+    }
+
+    if not (has_higher and has_lower) { left.push(point) }
+  }
+
+  joined = join(left)
+  var turns = List<Point>()
+  for at, point in joined {
+    neighbors = [joined.get(at - 1), joined.get(at + 1)].filter_map(other => other?.value)
+    if neighbors.all(value => value < point.value) or neighbors.all(value => value > point.value) {
+      turns.push(point)
+    }
+  }
+
+  turns
+}
+
+// An occurrence, and the first position of each of its points.
+type Marked = (PacedOccurrence, List<Size>)
+
+fn paced_model(
+  sequences: [List<Int>],
+  pace: ModelPace,
+  example: [Int],
+  modes: [Mode],
+  allow_outlier: Bool,
+) -> List<Marked> {
+  points = sequences.map(values => reduce(values, pace))
+  index = Index<Int>.new(points.map(each => each.map(point => point.value)))
+  shape = reduce(example, if pace is :held { :held } else { :turns(0) }).map(point => point.value)
+  model(index, shape, modes, allow_outlier).map(found => {
+    matched = points[found.sequence][found.start..found.start + shape.size]
+    offsets = matched.map(point => Size(point.first - matched[0].first))
+    occurrence = PacedOccurrence {
+      sequence: found.sequence,
+      start: matched[0].first,
+      last: matched[shape.size - 1].last,
+      mode: found.mode,
+      outlier: found.outlier.map(blamed => Outlier {
+        offset: offsets[blamed.offset],
+        other_offset: blamed.other_offset.map(other => offsets[other]),
+      }),
+    }
+
+    (occurrence, matched.map(point => point.first))
+  })
+}
+
+fn marked(index: PacedIndex<Int>, found: [PacedOccurrence]) -> List<Marked> {
+  found.map(each => (each, index.point_positions(each)))
+}
+
+fn expect_agreement(sequences: List<List<Int>>, pace: ModelPace, example: [Int]) {
+  index = PacedIndex<Int>.new(sequences, pace.real())
+  expect index.sequences == sequences
+  modes: List<Mode> = [:intervals, :order, :directions]
+  for allow_outlier in [false, true] {
+    for at, mode in modes {
+      expect marked(index, index.find_with_intervals(example, mode, allow_outlier))
+        == paced_model(sequences, pace, example, modes[..at + 1], allow_outlier)
+
+      relative = RelativeMode.of(mode) else continue
+      expect marked(index, index.find(example, relative, allow_outlier))
+        == paced_model(sequences, pace, example, modes[1..at + 1], allow_outlier)
+    }
+  }
+}
+
+fn each_pace() -> ModelPace {
+  each(:held, :turns(0), :turns(1), :turns(2), :turns(3), :turns(5), :turns(Int.max_value()))
+}
+
+fn widened(values: [Small]) -> List<Int> { values.map(value => Int(value)) }
+
+// An example of one value is found at every point, so this compares the points themselves.
+test "every short sequence has the model's points" {
+  set_time_limit(120s)
+  pace = each_pace()
+  sequences = all_lists(each(0..=7), 4)
+  index = PacedIndex<Int>.new(sequences, pace.real())
+  expect marked(index, index.find([0], :order))
+    == paced_model(sequences, pace, [0], [:order], false)
+}
+
+test "generated sequences agree with the model" (lists: List<List<Small>>, example: List<Small>) {
+  if example.is_empty() { return }
+  expect_agreement(lists.map(values => widened(values)), each_pace(), widened(example))
+}
+
+test "integers and reaches of any size agree with the model" (
+  values: List<Int>,
+  example: List<Int>,
+  pace: ModelPace,
+) {
+  if example.is_empty() { return }
+  expect_agreement([values, example], pace, example)
+}
+
+test "long random walks agree with the model" {
+  set_time_limit(120s)
+  pace: ModelPace = each(:held, :turns(0), :turns(2), :turns(7), :turns(40))
+  size = each(4, 9, 40)
+  var rng = random.new(u64(size)), walk: List<Int> = [0]
+  for at in 0..300 { walk.push(walk[at] + rng.below(5) - 2) }
+  expect_agreement([walk, walk.reversed()], pace, walk[..size])
+}
+
+// What's left of a result when its positions are replaced with the values that they point at.
+data Sighting { sequence: Size, mode: Mode, values: List<Int>, last: Int, blamed: List<Int> }
+
+fn sightings(values: List<Int>, pace: ModelPace, example: [Int]) -> List<Sighting> {
+  index = PacedIndex<Int>.new([values, example.list()], pace.real())
+  found = index.find_with_intervals(example, :directions, allow_outlier: true)
+  found.map(each => {
+    source = index.sequences[each.sequence]
+    positions = index.point_positions(each)
+    offsets = [each.outlier?.offset, each.outlier?.other_offset].filter_map(offset => offset)
+    Sighting {
+      sequence: each.sequence,
+      mode: each.mode,
+      values: positions.map(at => source[at]),
+      last: source[each.last],
+      blamed: offsets.map(offset => positions.find(each.start + offset) else panic("not a point")),
+    }
+  })
+}
+
+fn with_inserted(values: [Int], at: Size, value: Int) -> List<Int> {
+  values[..at] + [value] + values[at..]
+}
+
+test "repeating a value changes only the positions" (small: List<Small>, short: List<Small>) {
+  if short.is_empty() { return }
+  (values, example) = (widened(small), widened(short))
+  pace = each_pace()
+  before = sightings(values, pace, example)
+  for at, value in values {
+    expect sightings(with_inserted(values, at, value), pace, example) == before
+  }
+
+  for at, value in example {
+    expect sightings(values, pace, with_inserted(example, at, value)) == before
+  }
+}
+
+// Every way to insert one value that lies between its two neighbors, or equals one of them.
+fn fillings(values: [Int]) -> List<List<Int>> {
+  var filled = List<List<Int>>()
+  for at in 1..values.size {
+    for value in min(values[at - 1], values[at])..=max(values[at - 1], values[at]) {
+      filled.push(with_inserted(values, at, value))
+    }
+  }
+
+  filled
+}
+
+test "at turns, filling in a leg changes only the positions" (
+  small: List<Small>,
+  short: List<Small>,
+) {
+  if short.is_empty() { return }
+  (values, example) = (widened(small), widened(short))
+  before = sightings(values, :turns(0), example)
+  for filled in fillings(values) { expect sightings(filled, :turns(0), example) == before }
+  for filled in fillings(example) { expect sightings(values, :turns(0), filled) == before }
+}
+
+test "an increasing transformation changes nothing" (values: List<Small>, example: List<Small>) {
+  if example.is_empty() { return }
+  pace = each_pace().real()
+  mode: RelativeMode = each(:directions, :order)
+  plain = PacedIndex<Small>.new([values], pace).find(example, mode, allow_outlier: true)
+  floats = PacedIndex<F64>.new([values.map(stretched)], pace)
+  expect floats.find(example.map(v => F64(v)), mode, allow_outlier: true) == plain
+
+  words = PacedIndex<Text>.new([values.map(v => "{v}")], pace)
+  expect words.find(example.map(v => "x{v}"), mode, allow_outlier: true) == plain
+}
