@@ -13,7 +13,7 @@ stet new importer tool empty
 cd importer
 stet add "$package" scope/updown
 cat > src/main.stet <<'END'
-import scope/updown { Index }
+import scope/updown { Index, Pace, PacedIndex }
 
 type Note = u8 where it <= 127
 type Usd = Decimal(2)
@@ -25,6 +25,15 @@ fn rises<T: Ordered + Owned + Copy>(low: T, high: T) -> List<Size> {
   Index<T>.new([[low, high, high, low, high]]).find([low, high], :order).map(found => found.start)
 }
 
+fn show_paced<T: Ordered + Owned + Copy>(name: Str, low: T, high: T) {
+  extents = [Pace.held(), Pace.turns(reach: 2)].flat_map(pace => {
+    index = PacedIndex<T>.new([[low, high, high, low, high]], pace)
+    index.find([low, low, high], :order).map(found => (index.point_positions(found), found.last))
+  })
+
+  Console.print("paced {name} {extents}")
+}
+
 fn main() {
   Console.print("text {rises<Text>("apple", "pear")}")
   Console.print("decimal {rises<Usd>(1.25, 1.50)}")
@@ -34,6 +43,15 @@ fn main() {
 
   octaves = Index<Note>.new([[60, 72, 0, 115, 127]]).find_with_intervals([0, 12])
   Console.print("ranged {octaves.map(found => found.start)}")
+
+  show_paced<Text>("text", "apple", "pear")
+  show_paced<Usd>("decimal", 1.25, 1.50)
+  show_paced<(Int, F64)>("tuple", (1, 2.0), (1, 2.5))
+  show_paced<List<Int>>("list", [1], [1, 0])
+  show_paced("record", Version { major: 1, minor: 9 }, Version { major: 2, minor: 0 })
+
+  held = PacedIndex<Note>.new([[60, 60, 72, 0, 115, 127, 127]], Pace.held())
+  Console.print("paced ranged {held.find_with_intervals([0, 12]).map(found => found.last)}")
 }
 END
 stet release
@@ -46,4 +64,10 @@ tuple [0, 3]
 list [0, 3]
 record [0, 3]
 ranged [0, 3]
+paced text [([0, 1], 2), ([3, 4], 4), ([0, 1], 2), ([3, 4], 4)]
+paced decimal [([0, 1], 2), ([3, 4], 4), ([0, 1], 2), ([3, 4], 4)]
+paced tuple [([0, 1], 2), ([3, 4], 4), ([0, 1], 2), ([3, 4], 4)]
+paced list [([0, 1], 2), ([3, 4], 4), ([0, 1], 2), ([3, 4], 4)]
+paced record [([0, 1], 2), ([3, 4], 4), ([0, 1], 2), ([3, 4], 4)]
+paced ranged [2, 6]
 END
