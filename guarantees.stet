@@ -151,6 +151,17 @@ pub spec fn is_first_unordered<T: Ordered>(values: [T], position: Size) -> Bool 
   position < values.size and values[position] != values[position] and is_ordered(values[..position])
 }
 
+// The same, among several sequences.
+pub spec fn is_first_unordered_in<T: Ordered>(
+  sequences: [List<T>],
+  sequence: Size,
+  position: Size,
+) -> Bool {
+  sequence < sequences.size
+    and (every values in sequences[..sequence] { is_ordered(values) })
+    and is_first_unordered(sequences[sequence], position)
+}
+
 // The reason that's given for refusing an example is true of it.
 pub spec fn is_wrong_with<T: Ordered>(example: [T], problem: BadExample) -> Bool {
   match problem {

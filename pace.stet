@@ -1,10 +1,12 @@
 // Reduces a sequence to points, so that a shape can be found however long its parts last.
 
 import ./direction { is_turn }
+import ./pace_rules { are_inside, heights, joined, mid_legs, one_each, points_of, without }
+import ./rules { is_ordered }
 import ./wiggles { Reach, find_wiggles }
 
 // How to reduce a sequence.
-pub type Pace { keeps_only_turns: Bool, reach: Reach = 0 }
+pub type Pace { pub readonly keeps_only_turns: Bool, pub readonly reach: Reach = 0 }
 
 // For tunes. Each run of equal neighboring values is one point.
 pub fn Pace.held() -> Pace { Pace { keeps_only_turns: false } }
@@ -21,19 +23,30 @@ pub fn for_examples(pace: Pace) -> Pace { Pace { ..pace, reach: 0 } }
 pub data Point { first: Size, last: Size }
 
 pub fn reduce<T: Ordered + Copy>(values: [T], pace: Pace) -> List<Point> {
-  held = join_equal(values, List.filled_by(values.size, at => Point { first: at, last: at }))
+  claim if is_ordered(values) { result == points_of(values, pace) }
+
+  singles = List.filled_by(values.size, at => Point { first: at, last: at })
+  prove singles == one_each(values)
+  held = join_equal(values, singles)
   if not pace.keeps_only_turns { return held }
-  turning_points(values, join_equal(values, drop_wiggles(values, held, pace.reach)))
+  left = join_equal(values, drop(held, find_wiggles(values_at(values, held), pace.reach)))
+  drop(left, find_mid_legs(values_at(values, left)))
 }
 
 pub fn values_at<T: Copy>(values: [T], points: [Point]) -> List<T> {
+  claim if are_inside(points, values) { identical(result, heights(values, points)) }
+
   points.map(point => values[point.first])
 }
 
 // Makes one point of each run of neighbors that have equal values.
 fn join_equal<T: Ordered>(values: [T], points: [Point]) -> List<Point> {
+  claim if are_inside(points, values) { result == joined(values, points) }
+
   var runs = List<Point>()
-  for point in points {
+  for at, point in points {
+    invariant if are_inside(points, values) { runs == joined(values, points[..at]) }
+
     if edit runs.last() is some(run) and values[run.first] == values[point.first] {
       run.last = point.last
     } else {
@@ -44,21 +57,22 @@ fn join_equal<T: Ordered>(values: [T], points: [Point]) -> List<Point> {
   runs
 }
 
-fn drop_wiggles<T: Ordered + Copy>(values: [T], points: [Point], reach: Reach) -> List<Point> {
-  is_wiggle = find_wiggles(values_at(values, points), reach)
-  keep_where(points, at => not is_wiggle[at])
+// Says of each value whether it's neither at an end, nor a peak or a valley.
+fn find_mid_legs<T: Ordered>(values: [T]) -> List<Bool> {
+  claim result == mid_legs(values)
+
+  List.filled_by(values.size, at => 0 < at < values.size - 1 and not is_turn(values, at))
 }
 
-// Keeps the first point, the last, the peaks and the valleys.
-fn turning_points<T: Ordered + Copy>(values: [T], points: [Point]) -> List<Point> {
-  heights = values_at(values, points)
-  keep_where(points, at => at == 0 or at == points.size - 1 or is_turn(heights, at))
-}
+fn drop(points: [Point], is_dropped: [Bool]) -> List<Point> {
+  require is_dropped.size == points.size
+  claim result == without(points, is_dropped)
 
-fn keep_where(points: [Point], keeps: fn(Size) -> Bool) -> List<Point> {
   var kept = List<Point>()
   for at, point in points {
-    if keeps(at) { kept.push(point) }
+    invariant kept == without(points[..at], is_dropped[..at])
+
+    if not is_dropped[at] { kept.push(point) }
   }
 
   kept

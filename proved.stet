@@ -7,6 +7,7 @@ import ./laws {
   are_transformed, both_calls_find_the_same, integer_ties_match_only_ties, intervals_are_exact,
   is_transformed, ties_match_only_ties, transforming_changes_nothing,
 }
+import ./pace { Pace, reduce }
 import ./updown { Index, Mode, RelativeMode }
 
 // Stands for any search that a caller could make.
@@ -15,6 +16,7 @@ pub data Search<T: Owned> {
   example: List<T>,
   mode: Mode,
   allow_outlier: Bool,
+  pace: Pace,
 }
 
 pub fn search_f32(search: Search<F32>) { by_order(search) }
@@ -34,10 +36,11 @@ fn by_order<T: Ordered + Owned + Copy>(search: Search<T>) {
   claim never panics
   claim terminates
 
-  Search { sequences, example, mode, allow_outlier } = search
+  Search { sequences, example, mode, allow_outlier, pace } = search
   if mode is :intervals { return }
   index = Index<T>.new(sequences)
   _ = index.find(example, mode, allow_outlier)
+  _ = reduce(example, pace)
 
   // Citing a law has it proved for T, and for any arguments.
   proof {
@@ -53,7 +56,7 @@ fn in_every_mode<T: Ordered + Owned + Copy + Integer>(search: Search<T>) {
 
   by_order(search)
 
-  Search { sequences, example, mode, allow_outlier } = search
+  Search { sequences, example, mode, allow_outlier, .. } = search
   index = Index<T>.new(sequences)
   _ = index.find_with_intervals(example, mode, allow_outlier)
 

@@ -7,7 +7,7 @@ part paced_index
 
 import ./direction_index { DirectionIndex, Place, candidate_is_promising, match_is_a_candidate }
 import ./guarantees {
-  accepts_integers, accepts_relative, all_are_right, is_first_unordered, is_ranked, is_strictest,
+  accepts_integers, accepts_relative, all_are_right, is_first_unordered_in, is_ranked, is_strictest,
   is_wrong_with, none_is_missed, none_is_repeated,
 }
 import ./integer { Integer }
@@ -66,9 +66,7 @@ pub fn Index.new(take sequences: List<List<T>>) -> Index<T> fails UnorderedValue
   claim succeeds == every values in old sequences { is_ordered(values) }
   claim if succeeds { identical(result.sequences, old sequences) }
   claim if fails UnorderedValue { sequence, position } {
-    sequence < (old sequences).size
-      and (every values in (old sequences)[..sequence] { is_ordered(values) })
-      and is_first_unordered((old sequences)[sequence], position)
+    is_first_unordered_in(old sequences, sequence, position)
   }
 
   check_sequences(sequences)
@@ -298,6 +296,11 @@ fn better(one: Grade?, other: Grade?) -> Grade? {
 }
 
 fn check_sequences<T: Ordered>(sequences: [List<T>]) {
+  claim succeeds == every values in sequences { is_ordered(values) }
+  claim if fails UnorderedValue { sequence, position } {
+    is_first_unordered_in(sequences, sequence, position)
+  }
+
   for sequence, values in sequences {
     if find_unordered(values) is some(position) { fail UnorderedValue { sequence, position } }
   }

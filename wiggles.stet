@@ -2,12 +2,17 @@
 // how far nearby reaches.
 
 import ./direction { Direction, direction }
+import ./pace_rules { wiggles }
+import ./rules { is_ordered }
 
 // How far to look on each side of a value.
 pub type Reach = Int where it >= 0
 
 // Says of each value whether there's both a higher and a lower one within the reach.
 pub fn find_wiggles<T: Ordered + Copy>(values: [T], reach: Reach) -> List<Bool> {
+  claim result.size == values.size
+  claim if is_ordered(values) { result == wiggles(values, reach) }
+
   has_higher = look_both_ways(values, :up, reach)
   has_lower = look_both_ways(values, :down, reach)
   List.filled_by(values.size, at => has_higher[at] and has_lower[at])
@@ -15,6 +20,13 @@ pub fn find_wiggles<T: Ordered + Copy>(values: [T], reach: Reach) -> List<Bool> 
 
 // Says of each value whether one within the reach lies in the given direction from it.
 fn look_both_ways<T: Ordered + Copy>(values: [T], way: Direction, reach: Reach) -> List<Bool> {
+  claim result.size == values.size
+  claim if is_ordered(values) and way is not :level {
+    every at in 0..values.size {
+      result[at] == any i in 0..values.size { (i - at).abs() <= reach and lies(values, at, way, i) }
+    }
+  }
+
   before = look_back(values, way, reach)
   after = look_back(values.reversed(), way, reach)
   List.filled_by(values.size, at => before[at] or after[values.size - 1 - at])
@@ -22,15 +34,48 @@ fn look_both_ways<T: Ordered + Copy>(values: [T], way: Direction, reach: Reach) 
 
 // The same, among the earlier values alone.
 fn look_back<T: Ordered>(values: [T], way: Direction, reach: Reach) -> List<Bool> {
+  claim result.size == values.size
+  claim if is_ordered(values) and way is not :level {
+    every at in 0..values.size {
+      result[at] == any i in 0..at { at - i <= reach and lies(values, at, way, i) }
+    }
+  }
+
   // For each value so far, the position of the nearest such one at any distance, or else -1.
   var nearest = List<Int>()
   for at, value in values {
+    invariant nearest.size == at
+    invariant every k in 0..at {
+      -1 <= nearest[k] < k
+        and (nearest[k] < 0 or lies(values, k, way, nearest[k]))
+        and skips_none(values, k, way, nearest[k])
+    }
+
     // If a value won't do, nor will any that its own search passed over. Later searches jump over
     // these in turn, so there are no more jumps in all than there are values.
     var other = at - 1
-    while other >= 0 and direction(value, values[other]) != way { other = nearest[other] }
+    while other >= 0 and direction(value, values[other]) != way {
+      invariant -1 <= other < at and skips_none(values, at, way, other)
+      decreases other + 1
+
+      other = nearest[other]
+    }
+
     nearest.push(other)
   }
 
   List.filled_by(values.size, at => nearest[at] >= 0 and at - nearest[at] <= reach)
+}
+
+// The claims above use these definitions, which are never compiled.
+
+spec fn lies<T: Ordered>(values: [T], from: Int, way: Direction, to: Int) -> Bool {
+  direction(values[from], values[to]) == way
+}
+
+// Looking back from one position to another passes over no value that lies in the given direction.
+spec fn skips_none<T: Ordered>(values: [T], from: Int, way: Direction, to: Int) -> Bool {
+  if is_ordered(values) and way is not :level {
+    every i in to + 1..from { not lies(values, from, way, i) }
+  }
 }

@@ -1,0 +1,78 @@
+// What a sequence's points are, in the plainest terms. The claims are written in these definitions,
+// which are never compiled.
+
+import ./pace { Pace, Point }
+
+pub spec fn points_of<T: Exact + Ordered>(values: [T], pace: Pace) -> [Point] {
+  claim are_inside(result, values)
+
+  held = joined(values, one_each(values))
+  if not pace.keeps_only_turns { return held }
+  left = joined(values, without(held, wiggles(heights(values, held), pace.reach)))
+  without(left, mid_legs(heights(values, left)))
+}
+
+pub spec fn heights<T: Exact>(values: [T], points: [Point]) -> [T] {
+  require are_inside(points, values)
+
+  points.map(point => values[point.first])
+}
+
+// A point for each position.
+pub spec fn one_each<T: Exact>(values: [T]) -> [Point] {
+  require values.size <= 1 << 56
+
+  range_list(0, values.size).map(at => Point { first: at, last: at })
+}
+
+// Equal neighbors become one point, from the first's first position to the last's last.
+pub spec fn joined<T: Exact + Ordered>(values: [T], points: [Point]) -> [Point] {
+  require are_inside(points, values)
+  claim are_inside(result, values)
+
+  point = points.last() else return []
+  before = joined(values, points[..points.size - 1])
+  if before.last() is some(run) and values[run.first] == values[point.first] {
+    before[..before.size - 1] + [Point { first: run.first, last: point.last }]
+  } else {
+    before + [point]
+  }
+}
+
+pub spec fn without<T: Exact>(items: [T], is_dropped: [Bool]) -> [T] {
+  require is_dropped.size == items.size
+  claim every item in result {
+    any other in items { identical(item, other) }
+  }
+
+  if items.size == 0 { return [] }
+  end = items.size - 1
+  before = without(items[..end], is_dropped[..end])
+  if is_dropped[end] { before } else { before + [items[end]] }
+}
+
+pub spec fn wiggles<T: Exact + Ordered>(values: [T], reach: Int) -> [Bool] {
+  range_list(0, values.size).map(at => is_wiggle(values, at, reach))
+}
+
+// There's both a higher and a lower value within the reach.
+spec fn is_wiggle<T: Exact + Ordered>(values: [T], at: Int, reach: Int) -> Bool {
+  0 <= at < values.size
+    and (any i in 0..values.size { (i - at).abs() <= reach and values[i] > values[at] })
+    and any i in 0..values.size { (i - at).abs() <= reach and values[i] < values[at] }
+}
+
+pub spec fn mid_legs<T: Exact + Ordered>(values: [T]) -> [Bool] {
+  range_list(0, values.size).map(at => is_mid_leg(values, at))
+}
+
+// It isn't the first value, the last, a peak or a valley.
+spec fn is_mid_leg<T: Exact + Ordered>(values: [T], at: Int) -> Bool {
+  0 < at < values.size - 1
+    and not (values[at - 1] < values[at] and values[at + 1] < values[at])
+    and not (values[at - 1] > values[at] and values[at + 1] > values[at])
+}
+
+pub spec fn are_inside<T: Exact>(points: [Point], values: [T]) -> Bool {
+  every point in points { point.first < values.size and point.last < values.size }
+}
