@@ -17,7 +17,11 @@ pub fn Pace.held() -> Pace { Pace { keeps_only_turns: false } }
 pub fn Pace.turns(reach: Reach = 0) -> Pace { Pace { keeps_only_turns: true, reach } }
 
 // An example has no noise to ignore, so it's reduced with a reach of 0.
-pub fn for_examples(pace: Pace) -> Pace { Pace { ..pace, reach: 0 } }
+pub fn for_examples(pace: Pace) -> Pace {
+  claim result.keeps_only_turns == pace.keeps_only_turns and result.reach == 0
+
+  Pace { ..pace, reach: 0 }
+}
 
 // Two positions in a sequence, which both hold the point's value.
 pub data Point { first: Size, last: Size }

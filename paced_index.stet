@@ -22,16 +22,36 @@ pub data PacedOccurrence {
 // Holds some sequences, ready for any number of searches at one pace.
 pub type PacedIndex<T: Ordered + Owned + Copy> {
   pub readonly sequences: List<List<T>>,
-  pace: Pace,
+  pub readonly pace: Pace,
   points: List<List<Point>>,  // For each sequence.
   reduced: Index<T>,          // Holds the value of each of those points.
 }
+  claim @points.size == @sequences.size and @reduced.sequences.size == @sequences.size
+  claim every at, values in @sequences {
+    is_ordered(values)
+      and @points[at] == points_of(values, @pace)
+      and are_in_order(@points[at], values)
+      and identical(@reduced.sequences[at], heights(values, @points[at]))
+  }
 
 pub fn PacedIndex.new(take sequences: List<List<T>>, pace: Pace) -> PacedIndex<T>
     fails UnorderedValue {
+  claim succeeds == every values in old sequences { is_ordered(values) }
+  claim if succeeds {
+    identical(result.sequences, old sequences) and result.pace == pace
+  }
+
+  claim if fails UnorderedValue { sequence, position } {
+    is_first_unordered_in(old sequences, sequence, position)
+  }
+
   check_sequences(sequences)
 
   points = sequences.map(values => reduce(values, pace))
+  prove every at, values in sequences { are_in_order(points[at], values) } by {
+    points_are_in_order(values, pace)
+  }
+
   reduced = Index<T>.new(List.filled_by(sequences.size, at => values_at(sequences[at], points[at])))
   PacedIndex { sequences, pace, points, reduced }
 }
@@ -43,8 +63,22 @@ pub fn PacedIndex.find(
   mode: RelativeMode,
   allow_outlier: Bool = false,
 ) -> List<PacedOccurrence> fails BadExample {
+  claim succeeds == (not example.is_empty() and is_ordered(example))
+  claim if fails problem { is_wrong_with(example, problem) }
+  claim if succeeds {
+    @stand_for(
+      result,
+      @reduced.find(@shape_of(example), mode, allow_outlier),
+      @shape_of(example).size,
+    )
+  }
+
+  claim if succeeds {
+    none_is_repeated(by_starts(result)) and is_ranked(by_starts(result))
+  }
+
   shape = @shape_of(example)
-  @reduced.find(shape, mode, allow_outlier).map(found => @locate(found, shape.size))
+  @locate_all(@reduced.find(shape, mode, allow_outlier), shape.size)
 }
 
 // Like Index.find_with_intervals, in the same way.
@@ -54,13 +88,36 @@ pub fn PacedIndex.find_with_intervals<T: Ordered + Owned + Copy + Integer>(
   mode: Mode = :intervals,
   allow_outlier: Bool = false,
 ) -> List<PacedOccurrence> fails BadExample {
+  claim succeeds == (not example.is_empty() and is_ordered(example))
+  claim if fails problem { is_wrong_with(example, problem) }
+  claim if succeeds {
+    @stand_for(
+      result,
+      @reduced.find_with_intervals(@shape_of(example), mode, allow_outlier),
+      @shape_of(example).size,
+    )
+  }
+
+  claim if succeeds {
+    none_is_repeated(by_starts(result)) and is_ranked(by_starts(result))
+  }
+
   shape = @shape_of(example)
-  @reduced.find_with_intervals(shape, mode, allow_outlier).map(found => @locate(found, shape.size))
+  @locate_all(@reduced.find_with_intervals(shape, mode, allow_outlier), shape.size)
 }
 
 // Returns the first position of each point of an occurrence that was found in this index.
 pub fn PacedIndex.point_positions(self, found: PacedOccurrence) -> List<Size> {
   require found.sequence < @sequences.size, found.start <= found.last
+
+  spec all = points_of(@sequences[found.sequence], @pace)
+  claim every i in 0..all.size {
+    every j in i..all.size {
+      if found.start == all[i].first and found.last == all[j].last {
+        result.size == j + 1 - i and every at, position in result { position == all[i + at].first }
+      }
+    }
+  }
 
   points = @points[found.sequence]
   from = points.partition_point(point => point.first < found.start)
@@ -70,14 +127,33 @@ pub fn PacedIndex.point_positions(self, found: PacedOccurrence) -> List<Size> {
 
 // Returns the values of the example's points.
 fn PacedIndex.shape_of(self, example: [T]) -> List<T> fails BadExample {
+  claim succeeds == (not example.is_empty() and is_ordered(example))
+  claim if fails problem { is_wrong_with(example, problem) }
+  claim if succeeds { not result.is_empty() and is_ordered(result) }
+  claim if succeeds {
+    identical(result, heights(example, points_of(example, for_examples(@pace))))
+  }
+
   // This comes first so that a NaN is reported at its position in what the caller gave.
   check_example(example)
 
+  proof some_point_is_left(example, for_examples(@pace))
   values_at(example, reduce(example, for_examples(@pace)))
+}
+
+fn PacedIndex.locate_all(self, found: [Occurrence], size: Size) -> List<PacedOccurrence> {
+  spec all_fit = every each in found { @fits(each, size) }
+  claim if all_fit { @stand_for(result, found, size) }
+  claim if all_fit and none_is_repeated(found) { none_is_repeated(by_starts(result)) }
+  claim if all_fit and is_ranked(found) { is_ranked(by_starts(result)) }
+
+  found.map(each => @locate(each, size))
 }
 
 // Takes an occurrence that's counted in points, and counts it in the caller's positions.
 fn PacedIndex.locate(self, found: Occurrence, size: Size) -> PacedOccurrence {
+  claim if @fits(found, size) { @stands_for(result, found, size) }
+
   points = @points[found.sequence][found.start..found.start + size]
   start = points[0].first
   outlier = found.outlier.map(blamed => Outlier {
@@ -87,4 +163,59 @@ fn PacedIndex.locate(self, found: Occurrence, size: Size) -> PacedOccurrence {
 
   last = points[size - 1].last
   PacedOccurrence { sequence: found.sequence, start, last, mode: found.mode, outlier }
+}
+
+// The claims above use these definitions, which are never compiled.
+
+// An occurrence that's counted in points lies inside its sequence, and its outlier inside it.
+spec fn PacedIndex.fits(self, found: Occurrence, size: Size) -> Bool {
+  found.sequence < @sequences.size
+    and found.start < found.start + size <= points_of(@sequences[found.sequence], @pace).size
+    and if found.outlier is some(blamed) {
+      blamed.offset < size and if blamed.other_offset is some(other) { other < size }
+    }
+}
+
+// The two lists have the same occurrences in the same order, counted in positions and in points.
+spec fn PacedIndex.stand_for(
+  self,
+  found: [PacedOccurrence],
+  in_points: [Occurrence],
+  size: Size,
+) -> Bool {
+  found.size == in_points.size
+    and every at in 0..found.size { @stands_for(found[at], in_points[at], size) }
+}
+
+spec fn PacedIndex.stands_for(
+  self,
+  found: PacedOccurrence,
+  in_points: Occurrence,
+  size: Size,
+) -> Bool {
+  if not @fits(in_points, size) { return false }
+  points = points_of(@sequences[in_points.sequence], @pace)
+  from = in_points.start
+  found.sequence == in_points.sequence
+    and found.mode == in_points.mode
+    and found.start == points[from].first
+    and found.last == points[from + size - 1].last
+    and leads_to(found.outlier?.offset, points, from, in_points.outlier?.offset)
+    and leads_to(found.outlier?.other_offset, points, from, in_points.outlier?.other_offset)
+}
+
+// An offset leads from one point's first position to that of the point which is blamed, if any is.
+spec fn leads_to(offset: Size?, points: [Point], from: Size, blamed: Size?) -> Bool {
+  count = blamed else return offset is none
+  offset is some(distance) and points[from].first + distance == points[from + count].first
+}
+
+// Leaves out where each occurrence ends, which doesn't affect its rank.
+spec fn by_starts(found: [PacedOccurrence]) -> [Occurrence] {
+  found.map(each => Occurrence {
+    sequence: each.sequence,
+    start: each.start,
+    mode: each.mode,
+    outlier: each.outlier,
+  })
 }

@@ -7,8 +7,7 @@ import ./laws {
   are_transformed, both_calls_find_the_same, integer_ties_match_only_ties, intervals_are_exact,
   is_transformed, ties_match_only_ties, transforming_changes_nothing,
 }
-import ./pace { Pace, reduce }
-import ./updown { Index, Mode, RelativeMode }
+import ./updown { Index, Mode, Pace, PacedIndex, RelativeMode }
 
 // Stands for any search that a caller could make.
 pub data Search<T: Owned> {
@@ -40,7 +39,8 @@ fn by_order<T: Ordered + Owned + Copy>(search: Search<T>) {
   if mode is :intervals { return }
   index = Index<T>.new(sequences)
   _ = index.find(example, mode, allow_outlier)
-  _ = reduce(example, pace)
+  paced = PacedIndex<T>.new(sequences, pace)
+  for found in paced.find(example, mode, allow_outlier) { _ = paced.point_positions(found) }
 
   // Citing a law has it proved for T, and for any arguments.
   proof {
@@ -56,9 +56,13 @@ fn in_every_mode<T: Ordered + Owned + Copy + Integer>(search: Search<T>) {
 
   by_order(search)
 
-  Search { sequences, example, mode, allow_outlier, .. } = search
+  Search { sequences, example, mode, allow_outlier, pace } = search
   index = Index<T>.new(sequences)
   _ = index.find_with_intervals(example, mode, allow_outlier)
+  paced = PacedIndex<T>.new(sequences, pace)
+  for found in paced.find_with_intervals(example, mode, allow_outlier) {
+    _ = paced.point_positions(found)
+  }
 
   // Citing a law has it proved for T, and for any arguments.
   proof {
