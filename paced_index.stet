@@ -23,8 +23,8 @@ pub data PacedOccurrence {
 pub type PacedIndex<T: Ordered + Owned + Copy> {
   pub readonly sequences: List<List<T>>,
   pub readonly pace: Pace,
-  points: List<List<Point>>,  // For each sequence.
-  reduced: Index<T>,          // Holds the value of each of those points.
+  points: List<List<Point>>,            // For each sequence.
+  internal readonly reduced: Index<T>,  // Holds the value of each of those points.
 }
   claim @points.size == @sequences.size and @reduced.sequences.size == @sequences.size
   claim every at, values in @sequences {
@@ -110,23 +110,30 @@ pub fn PacedIndex.find_with_intervals<T: Ordered + Owned + Copy + Integer>(
 pub fn PacedIndex.point_positions(self, found: PacedOccurrence) -> List<Size> {
   require found.sequence < @sequences.size, found.start <= found.last
 
-  spec all = points_of(@sequences[found.sequence], @pace)
-  claim every i in 0..all.size {
-    every j in i..all.size {
-      if found.start == all[i].first and found.last == all[j].last {
-        result.size == j + 1 - i and every at, position in result { position == all[i + at].first }
-      }
-    }
+  spec points = points_of(@sequences[found.sequence], @pace)
+  claim are_firsts_between(result, points, found.start, found.last)
+
+  firsts_between(@points[found.sequence], found.start, found.last)
+}
+
+fn firsts_between(points: [Point], start: Size, last: Size) -> List<Size> {
+  claim if are_apart(points) { are_firsts_between(result, points, start, last) }
+
+  from = points.partition_point(point => point.first < start)
+  to = points.partition_point(point => point.first <= last)
+  prove every i in 0..points.size {
+    if are_apart(points) and points[i].first == start { from == i }
   }
 
-  points = @points[found.sequence]
-  from = points.partition_point(point => point.first < found.start)
-  to = points.partition_point(point => point.first <= found.last)
+  prove every j in 0..points.size {
+    if are_apart(points) and points[j].last == last { to == j + 1 }
+  }
+
   points[from..to].map(point => point.first)
 }
 
 // Returns the values of the example's points.
-fn PacedIndex.shape_of(self, example: [T]) -> List<T> fails BadExample {
+internal fn PacedIndex.shape_of(self, example: [T]) -> List<T> fails BadExample {
   claim succeeds == (not example.is_empty() and is_ordered(example))
   claim if fails problem { is_wrong_with(example, problem) }
   claim if succeeds { not result.is_empty() and is_ordered(result) }
@@ -208,6 +215,18 @@ spec fn PacedIndex.stands_for(
 spec fn leads_to(offset: Size?, points: [Point], from: Size, blamed: Size?) -> Bool {
   count = blamed else return offset is none
   offset is some(distance) and points[from].first + distance == points[from + count].first
+}
+
+// If some consecutive points go from start to last, these are their first positions.
+spec fn are_firsts_between(positions: [Size], points: [Point], start: Size, last: Size) -> Bool {
+  every i in 0..points.size {
+    every j in i..points.size {
+      if points[i].first == start and points[j].last == last {
+        positions.size == j + 1 - i
+          and every at, position in positions { position == points[i + at].first }
+      }
+    }
+  }
 }
 
 // Leaves out where each occurrence ends, which doesn't affect its rank.

@@ -5,14 +5,18 @@ import ./pace { Pace, Point }
 import ./pace_rules { are_inside, heights, joined, mid_legs, one_each, points_of, wiggles, without }
 import ./rules { is_ordered }
 
-// Points follow one another without overlapping, and each has its value at both of its ends.
+// Points follow one another without overlapping.
+pub spec fn are_apart(points: [Point]) -> Bool {
+  every i in 0..points.size {
+    points[i].first <= points[i].last and every j in 0..i { points[j].last < points[i].first }
+  }
+}
+
+// They do so inside the sequence, and each has its value at both of its ends.
 pub spec fn are_in_order<T: Ordered>(points: [Point], values: [T]) -> Bool {
-  (every point in points {
-    point.first <= point.last < values.size and values[point.first] == values[point.last]
-  })
-    and every i in 0..points.size {
-      every j in 0..i { points[j].last < points[i].first }
-    }
+  are_apart(points)
+    and are_inside(points, values)
+    and every point in points { values[point.first] == values[point.last] }
 }
 
 pub proof fn points_are_in_order<T: Ordered>(values: [T], pace: Pace) {

@@ -7,6 +7,7 @@ import ./laws {
   are_transformed, both_calls_find_the_same, integer_ties_match_only_ties, intervals_are_exact,
   is_transformed, ties_match_only_ties, transforming_changes_nothing,
 }
+import ./paced_laws { held_points_are_runs, transforming_keeps_results }
 import ./updown { Index, Mode, Pace, PacedIndex, RelativeMode }
 
 // Stands for any search that a caller could make.
@@ -47,6 +48,8 @@ fn by_order<T: Ordered + Owned + Copy>(search: Search<T>) {
     candidates_have_room(sequences, example, allow_outlier)
     ties_match_only_ties(index, example, mode, allow_outlier)
     transforming_changes_nothing(index, example, index, example, mode, allow_outlier)
+    held_points_are_runs(example)
+    transforming_keeps_results(paced, example, paced, example, mode, allow_outlier)
   }
 }
 
@@ -89,4 +92,21 @@ pub proof fn ints_may_become_floats(
     == floats.find(float_example, mode, allow_outlier)
 
   transforming_changes_nothing(ints, int_example, floats, float_example, mode, allow_outlier)
+}
+
+// The same goes at a pace.
+pub proof fn ints_may_become_floats_at_a_pace(
+  ints: PacedIndex<Int>,
+  int_example: [Int],
+  floats: PacedIndex<F64>,
+  float_example: [F64],
+  mode: RelativeMode,
+  allow_outlier: Bool,
+) {
+  require not int_example.is_empty(), is_transformed(int_example, float_example)
+  require ints.pace == floats.pace, are_transformed(ints.sequences, floats.sequences)
+  claim ints.find(int_example, mode, allow_outlier)
+    == floats.find(float_example, mode, allow_outlier)
+
+  transforming_keeps_results(ints, int_example, floats, float_example, mode, allow_outlier)
 }

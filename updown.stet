@@ -14,7 +14,7 @@ import ./integer { Integer }
 import ./matching { Fit, Pattern }
 import ./pace { Point, for_examples, reduce, values_at }
 import ./pace_rules { heights, points_of }
-import ./point_laws { are_in_order, points_are_in_order, some_point_is_left }
+import ./point_laws { are_apart, are_in_order, points_are_in_order, some_point_is_left }
 import ./rules { is_ordered, is_promising, same_directions }
 import ./wiggles
 
