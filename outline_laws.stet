@@ -1,0 +1,93 @@
+// Laws about what doesn't change a sequence's outline, which is the values of its points. A search
+// at a pace sees only outlines, so such a change can only move the positions in its results.
+// Nothing here is compiled, and it's proved for the types that proved.stet names.
+
+import ./pace { Pace, Point }
+import ./pace_rules { are_inside, heights, joined, mid_legs, one_each, points_of, wiggles, without }
+import ./rules { is_ordered }
+
+spec fn outline<T: Ordered>(values: [T], pace: Pace) -> [T] {
+  heights(values, points_of(values, pace))
+}
+
+// The longer list is the shorter with one more value, which comes after the given position.
+spec fn has_one_more<T: Ordered>(longer: [T], values: [T], at: Int) -> Bool {
+  is_ordered(longer)
+    and 0 <= at < values.size
+    and longer.size == values.size + 1
+    and every i in 0..values.size {
+      identical(values[i], longer[if i <= at { i } else { i + 1 }])
+    }
+}
+
+// At any pace and reach, a value may be repeated in place.
+pub proof fn repeating_keeps_outline<T: Ordered>(values: [T], longer: [T], at: Size, pace: Pace) {
+  spec applies = has_one_more(longer, values, at) and longer[at + 1] == longer[at]
+  claim if applies { identical(outline(longer, pace), outline(values, pace)) }
+
+  if not applies { return }
+  repeat_is_merged(values, longer, at)
+  outline_is_of_merged(values, pace)
+  outline_is_of_merged(longer, pace)
+}
+
+// Keeps the first of each run of equal values.
+spec fn merged<T: Exact + Ordered>(values: [T]) -> [T] {
+  claim (result.size == 0) == (values.size == 0)
+
+  value = values.last() else return []
+  before = merged(values[..values.size - 1])
+  if before.last() is some(run) and run == value { before } else { before + [value] }
+}
+
+proof fn repeat_is_merged<T: Ordered>(values: [T], longer: [T], at: Int) {
+  require has_one_more(longer, values, at), longer[at + 1] == longer[at]
+  claim identical(merged(longer), merged(values))
+
+  if at == values.size - 1 {
+    prove identical(longer[..at + 1], values)
+  } else {
+    repeat_is_merged(values[..values.size - 1], longer[..values.size], at)
+  }
+}
+
+// An outline can be worked out from the merged values alone, without any positions.
+proof fn outline_is_of_merged<T: Ordered>(values: [T], pace: Pace) {
+  spec runs = merged(values)
+  spec calm = merged(without(runs, wiggles(runs, pace.reach)))
+  claim identical(outline(values, pace), if pace.keeps_only_turns { turns(calm) } else { runs })
+
+  prove identical(heights(values, one_each(values)), values)
+  joining_merges(values, one_each(values))
+  held = joined(values, one_each(values))
+  is_wiggle = wiggles(heights(values, held), pace.reach)
+  dropping_drops_heights(values, held, is_wiggle)
+  joining_merges(values, without(held, is_wiggle))
+  left = joined(values, without(held, is_wiggle))
+  dropping_drops_heights(values, left, mid_legs(heights(values, left)))
+}
+
+spec fn turns<T: Exact + Ordered>(values: [T]) -> [T] { without(values, mid_legs(values)) }
+
+proof fn joining_merges<T: Ordered>(values: [T], points: [Point]) {
+  require are_inside(points, values)
+  claim identical(heights(values, joined(values, points)), merged(heights(values, points)))
+
+  end = points.size - 1
+  if end < 0 { return }
+  joining_merges(values, points[..end])
+  prove identical(heights(values, points)[..end], heights(values, points[..end]))
+}
+
+proof fn dropping_drops_heights<T: Ordered>(values: [T], points: [Point], is_dropped: [Bool]) {
+  require are_inside(points, values), is_dropped.size == points.size
+  claim identical(
+    heights(values, without(points, is_dropped)),
+    without(heights(values, points), is_dropped),
+  )
+
+  end = points.size - 1
+  if end < 0 { return }
+  dropping_drops_heights(values, points[..end], is_dropped[..end])
+  prove identical(heights(values, points)[..end], heights(values, points[..end]))
+}
