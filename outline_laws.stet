@@ -91,3 +91,92 @@ proof fn dropping_drops_heights<T: Ordered>(values: [T], points: [Point], is_dro
   dropping_drops_heights(values, points[..end], is_dropped[..end])
   prove identical(heights(values, points)[..end], heights(values, points[..end]))
 }
+
+// At turns with a reach of 0, a value may be inserted between a lower neighbor and a higher one.
+pub proof fn filling_keeps_outline<T: Ordered>(values: [T], longer: [T], at: Size) {
+  spec pace = Pace.turns(reach: 0)
+  claim if fills_a_leg(longer, values, at) {
+    identical(outline(longer, pace), outline(values, pace))
+  }
+
+  if not fills_a_leg(longer, values, at) { return }
+  filling_keeps_turns(values, longer, at)
+  outline_is_turns(values)
+  outline_is_turns(longer)
+}
+
+spec fn fills_a_leg<T: Ordered>(longer: [T], values: [T], at: Int) -> Bool {
+  has_one_more(longer, values, at)
+    and at + 1 < values.size
+    and (values[at] < longer[at + 1] < values[at + 1]
+      or values[at] > longer[at + 1] > values[at + 1])
+}
+
+proof fn outline_is_turns<T: Ordered>(values: [T]) {
+  claim identical(outline(values, Pace.turns(reach: 0)), turns(merged(values)))
+
+  outline_is_of_merged(values, Pace.turns(reach: 0))
+  none_is_dropped(merged(values), wiggles(merged(values), 0))
+  merging_twice(values)
+}
+
+proof fn none_is_dropped<T: Exact>(values: [T], is_dropped: [Bool]) {
+  require is_dropped.size == values.size, every flag in is_dropped { not flag }
+  claim identical(without(values, is_dropped), values)
+
+  end = values.size - 1
+  if end >= 0 { none_is_dropped(values[..end], is_dropped[..end]) }
+}
+
+proof fn merging_twice<T: Exact + Ordered>(values: [T]) {
+  claim identical(merged(merged(values)), merged(values))
+
+  if values.size > 0 { merging_twice(values[..values.size - 1]) }
+}
+
+// Two lists have the same turns and the same last step, so any more values affect them alike.
+spec fn turn_alike<T: Exact + Ordered>(a: [T], b: [T]) -> Bool {
+  a.size >= 2
+    and b.size >= 2
+    and identical(turns(a), turns(b))
+    and identical(a[a.size - 1], b[b.size - 1])
+    and (a[a.size - 2] < a[a.size - 1]) == (b[b.size - 2] < b[b.size - 1])
+    and (a[a.size - 2] > a[a.size - 1]) == (b[b.size - 2] > b[b.size - 1])
+}
+
+proof fn filling_keeps_turns<T: Ordered>(values: [T], longer: [T], at: Int) {
+  require fills_a_leg(longer, values, at)
+  claim turn_alike(merged(longer), merged(values))
+
+  end = values.size - 1
+  if at + 1 < end {
+    filling_keeps_turns(values[..end], longer[..end + 1], at)
+    one_more_turn(merged(values[..end]), values[end])
+    one_more_turn(merged(longer[..end + 1]), values[end])
+    return
+  }
+
+  before = merged(values[..end])
+  prove identical(longer[..end], values[..end]) and before[before.size - 1] == values[at]
+  prove identical(merged(longer[..end + 1]), before + [longer[end]])
+  prove identical(merged(longer), before + [longer[end]] + [values[end]])
+  prove identical(merged(values), before + [values[end]])
+  one_more_turn(before, values[end])
+  one_more_turn(before, longer[end])
+  one_more_turn(before + [longer[end]], values[end])
+}
+
+// One more value is the new last point. The old one stays only if it's the first, or is a turn.
+proof fn one_more_turn<T: Exact + Ordered>(values: [T], value: T) {
+  require values.size > 0
+
+  spec longer = values + [value]
+  spec end = values.size - 1
+  spec kept = turns(values).size - Int(mid_legs(longer)[end])
+  claim turns(values).size > 0 and identical(turns(longer), turns(values)[..kept] + [value])
+
+  prove mid_legs(longer)[..end] == mid_legs(values)[..end]
+  earlier = without(values[..end], mid_legs(values)[..end])
+  prove identical(turns(values), earlier + [values[end]])
+  prove identical(turns(longer), without(values, mid_legs(longer)[..end + 1]) + [value])
+}

@@ -7,7 +7,7 @@ import ./laws {
   are_transformed, both_calls_find_the_same, integer_ties_match_only_ties, intervals_are_exact,
   is_transformed, ties_match_only_ties, transforming_changes_nothing,
 }
-import ./outline_laws { repeating_keeps_outline }
+import ./outline_laws { filling_keeps_outline, repeating_keeps_outline }
 import ./paced_laws { held_points_are_runs, transforming_keeps_results }
 import ./updown { Index, Mode, Pace, PacedIndex, RelativeMode }
 
@@ -51,6 +51,7 @@ fn by_order<T: Ordered + Owned + Copy>(search: Search<T>) {
     transforming_changes_nothing(index, example, index, example, mode, allow_outlier)
     held_points_are_runs(example)
     repeating_keeps_outline(example, example, 0, pace)
+    filling_keeps_outline(example, example, 0)
     transforming_keeps_results(paced, example, paced, example, mode, allow_outlier)
   }
 }
