@@ -9,12 +9,20 @@ import ./wiggles { Reach, find_wiggles }
 pub type Pace { pub readonly keeps_only_turns: Bool, pub readonly reach: Reach = 0 }
 
 // For tunes. Each run of equal neighboring values is one point.
-pub fn Pace.held() -> Pace { Pace { keeps_only_turns: false } }
+pub fn Pace.held() -> Pace {
+  claim not result.keeps_only_turns
+
+  Pace { keeps_only_turns: false }
+}
 
 // For prices. Of the held points, it keeps the first, the last, the peaks and the valleys. But
 // first it drops each that has both a higher and a lower one within the reach, which is counted in
 // held points on either side, and joins the equal neighbors that this leaves.
-pub fn Pace.turns(reach: Reach = 0) -> Pace { Pace { keeps_only_turns: true, reach } }
+pub fn Pace.turns(reach: Reach = 0) -> Pace {
+  claim result.keeps_only_turns and result.reach == reach
+
+  Pace { keeps_only_turns: true, reach }
+}
 
 // An example has no noise to ignore, so it's reduced with a reach of 0.
 pub fn for_examples(pace: Pace) -> Pace {
