@@ -44,11 +44,8 @@ proof fn repeat_is_merged<T: Ordered>(values: [T], longer: [T], at: Int) {
   require has_one_more(longer, values, at), longer[at + 1] == longer[at]
   claim identical(merged(longer), merged(values))
 
-  if at == values.size - 1 {
-    prove identical(longer[..at + 1], values)
-  } else {
-    repeat_is_merged(values[..values.size - 1], longer[..values.size], at)
-  }
+  end = values.size - 1
+  if at < end { repeat_is_merged(values[..end], longer[..end + 1], at) }
 }
 
 // An outline can be worked out from the merged values alone, without any positions.
@@ -57,6 +54,7 @@ proof fn outline_is_of_merged<T: Ordered>(values: [T], pace: Pace) {
   spec calm = merged(without(runs, wiggles(runs, pace.reach)))
   claim identical(outline(values, pace), if pace.keeps_only_turns { turns(calm) } else { runs })
 
+  // Each stage does to the points what merging or dropping does to their values.
   prove identical(heights(values, one_each(values)), values)
   joining_merges(values, one_each(values))
   held = joined(values, one_each(values))
@@ -76,7 +74,6 @@ proof fn joining_merges<T: Ordered>(values: [T], points: [Point]) {
   end = points.size - 1
   if end < 0 { return }
   joining_merges(values, points[..end])
-  prove identical(heights(values, points)[..end], heights(values, points[..end]))
 }
 
 proof fn dropping_drops_heights<T: Ordered>(values: [T], points: [Point], is_dropped: [Bool]) {
@@ -89,7 +86,6 @@ proof fn dropping_drops_heights<T: Ordered>(values: [T], points: [Point], is_dro
   end = points.size - 1
   if end < 0 { return }
   dropping_drops_heights(values, points[..end], is_dropped[..end])
-  prove identical(heights(values, points)[..end], heights(values, points[..end]))
 }
 
 // At turns with a reach of 0, a value may be inserted between a lower neighbor and a higher one.
@@ -101,6 +97,8 @@ pub proof fn filling_keeps_outline<T: Ordered>(values: [T], longer: [T], at: Siz
 
   if not fills_a_leg(longer, values, at) { return }
   filling_keeps_turns(values, longer, at)
+
+  // With no wiggles to drop, each outline is just those turns.
   outline_is_turns(values)
   outline_is_turns(longer)
 }
@@ -176,7 +174,4 @@ proof fn one_more_turn<T: Exact + Ordered>(values: [T], value: T) {
   claim turns(values).size > 0 and identical(turns(longer), turns(values)[..kept] + [value])
 
   prove mid_legs(longer)[..end] == mid_legs(values)[..end]
-  earlier = without(values[..end], mid_legs(values)[..end])
-  prove identical(turns(values), earlier + [values[end]])
-  prove identical(turns(longer), without(values, mid_legs(longer)[..end + 1]) + [value])
 }

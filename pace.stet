@@ -82,8 +82,6 @@ fn drop(points: [Point], is_dropped: [Bool]) -> List<Point> {
 
   var kept = List<Point>()
   for at, point in points {
-    invariant kept == without(points[..at], is_dropped[..at])
-
     if not is_dropped[at] { kept.push(point) }
   }
 

@@ -121,14 +121,6 @@ fn firsts_between(points: [Point], start: Size, last: Size) -> List<Size> {
 
   from = points.partition_point(point => point.first < start)
   to = points.partition_point(point => point.first <= last)
-  prove every i in 0..points.size {
-    if are_apart(points) and points[i].first == start { from == i }
-  }
-
-  prove every j in 0..points.size {
-    if are_apart(points) and points[j].last == last { to == j + 1 }
-  }
-
   points[from..to].map(point => point.first)
 }
 

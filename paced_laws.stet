@@ -8,8 +8,7 @@ import ./pace_rules { are_inside, heights, joined, mid_legs, one_each, points_of
 import ./rules { is_ordered }
 import ./updown { PacedIndex, RelativeMode }
 
-// Held points are the runs of equal values: they cover the sequence, and no two neighbors are
-// equal.
+// Held points are the runs of equal values. They cover the sequence, and neighbors differ.
 pub proof fn held_points_are_runs<T: Ordered>(values: [T]) {
   claim if is_ordered(values) {
     are_runs(points_of(values, Pace.held()), values, values.size)

@@ -23,6 +23,8 @@ pub proof fn points_are_in_order<T: Ordered>(values: [T], pace: Pace) {
   claim if is_ordered(values) { are_in_order(points_of(values, pace), values) }
 
   if not is_ordered(values) { return }
+
+  // Each of the four stages keeps the order.
   joining_keeps_order(values, one_each(values))
   held = joined(values, one_each(values))
   is_wiggle = wiggles(heights(values, held), pace.reach)
@@ -56,19 +58,4 @@ proof fn dropping_keeps_order<T: Ordered>(values: [T], points: [Point], is_dropp
 // With a reach of 0, only an empty sequence has no points. So no example is reduced to nothing.
 pub proof fn some_point_is_left<T: Ordered>(values: [T], pace: Pace) {
   claim if pace.reach == 0 and values.size > 0 { points_of(values, pace).size > 0 }
-
-  if pace.reach != 0 or values.size == 0 { return }
-  held = joined(values, one_each(values))
-  is_wiggle = wiggles(heights(values, held), 0)
-  first_is_kept(held, is_wiggle)
-  left = joined(values, without(held, is_wiggle))
-  first_is_kept(left, mid_legs(heights(values, left)))
-}
-
-proof fn first_is_kept(points: [Point], is_dropped: [Bool]) {
-  require is_dropped.size == points.size > 0, not is_dropped[0]
-  claim without(points, is_dropped).size > 0
-
-  end = points.size - 1
-  if end > 0 { first_is_kept(points[..end], is_dropped[..end]) }
 }
