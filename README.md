@@ -61,6 +61,75 @@ An **outlier** is one value that keeps a stretch from matching. Its `offset` cou
 the stretch, so the value is `index.sequences[found.sequence][found.start + outlier.offset]`. If
 either of two values could be blamed, as when they've changed places, `other_offset` names the later.
 
+## At any pace
+
+An `Index` only finds stretches that are exactly as long as the example. A `PacedIndex` first reduces
+each sequence to **points**, so that a note may be held, or a price may take any time to rise.
+
+```stet
+import scope/updown { Pace, PacedIndex }
+
+fn main() {
+  tunes = PacedIndex<Int>.new([[55, 67, 67, 69, 71, 71, 71, 60]], Pace.held())
+  for found in tunes.find_with_intervals([60, 62, 62, 64]) {
+    Console.print("the tune is sung from note {found.start} to note {found.last}")
+  }
+
+  prices: List<F64> = [
+    20.0, 30.0, 28.0, 40.0, 50.0, 44.0, 37.0, 30.0, 45.0, 43.0, 58.0, 70.0,
+    60.0, 62.0, 50.0, 40.0, 47.0, 54.0, 60.0, 45.0, 47.0, 25.0, 10.0,
+  ]
+
+  charts = PacedIndex<F64>.new([prices], Pace.turns(reach: 2))
+  for found in charts.find([2.0, 5.0, 3.0, 7.0, 4.0, 6.0, 1.0], :order) {
+    days = charts.point_positions(found)
+    Console.print("the head is on day {days[3]}, and the shoulders on {days[1]} and {days[5]}")
+  }
+}
+```
+```text
+the tune is sung from note 1 to note 6
+the head is on day 11, and the shoulders on 4 and 18
+```
+
+| Pace | Its points |
+|-|-|
+| `Pace.held()`, for tunes | Each run of equal neighboring values is one point. |
+| `Pace.turns(reach: 0)`, for prices | It starts from the held points, and drops each that has both a higher and a lower one within the reach. It joins equal neighbors among those left, and keeps the first, the last, the peaks and the valleys. |
+
+The example is reduced at the same pace, but always with a reach of 0, so draw it without noise. Its
+points are matched against consecutive points of one sequence, with the same modes, outliers, ranking
+and failures as above. An outlier is one point, so a wrong note counts once however long it's held.
+
+| Call | What it does |
+|-|-|
+| `PacedIndex<T>.new(sequences, pace)` | Indexes the sequences' points. `index.sequences` reads back as it was given. It takes the same types as `Index`, though generic code has to ask for `T: Ordered + Owned + Copy`. |
+| `index.find(…)`, `index.find_with_intervals(…)` | Take the same arguments as above, and return a `PacedOccurrence` for each match. |
+| `index.point_positions(found)` | Returns the first position of each point of an occurrence from this index. |
+
+Every position is in your own sequence. A `PacedOccurrence` has an `Occurrence`'s fields, where `start`
+is its first point's first position, and also `last`, which is its last point's last position. An
+outlier's offsets count from `start` to the blamed point's first position.
+
+**At turns, a leg is taken whole,** from one turn to the next. So an excerpt that's cut in mid-leg may
+not match its source. The excerpt 5 9 3 ends lower than it starts, but in 1 5 9 3 that leg starts at
+the 1, so a search by order doesn't find it. Cut an example at peaks and valleys.
+
+### Choosing a reach
+
+A reach is a length and not a height. It's counted in held points, on each side, so a flat spell
+counts once. A peak stays only if nothing within the reach is higher, and a valley if nothing is lower.
+
+- **Use 0 for clean data.** A reach of 1 gives the same points.
+- **Make it as long as a wiggle lasts,** from where the price turns back until it passes that level
+  again. A dip of one day that's made up on the next, as in 30 28 40, needs 2.
+- **Keep it no longer than the shortest leg that you want to find.** Beyond that, a shoulder may be
+  dropped because the slope of the head is within its reach. The chart above, whose shortest leg is 3
+  days, is found with a reach of 2 to 4. With less the wiggles are in the way, and with more only the
+  head and the two ends are left.
+- **To see the points that a reach leaves,** search for an example of one value, which matches at each
+  of them. To find shapes of very different lengths, make an index for each of several reaches.
+
 ## Speed
 
 The index sorts every position by the directions of its next 16 steps. A search looks up the
@@ -76,6 +145,20 @@ keeps 24 bytes for each value, besides the value, and the whole run peaked at 59
 | 5 | 8 ms | 420 ms |
 | 8 | 0.6 ms | 74 ms |
 | 12 | 0.01 ms | 5 ms |
+
+bench/paces.stet measured these on one random walk of ten million Ints, searching for a head and
+shoulders of 7 points. A `PacedIndex` keeps the sequences, and for each point a copy of its value and
+40 bytes. The whole run peaked at 880 MB.
+
+| Pace | Indexing | Order | Order with an outlier |
+|-|-:|-:|-:|
+| Held | 1.2 s | 11 ms | 290 ms |
+| Turns | 0.9 s | 44 ms | 76 ms |
+| Turns, with a reach of 10 | 0.7 s | 4 ms | 9 ms |
+
+A longer reach takes no longer to index. At turns, the points always rise and fall alternately, so the
+index can only rule out about half of them. There a search's time grows with the number of points,
+and a longer example doesn't make it faster.
 
 ## What's proved
 
@@ -109,6 +192,22 @@ So are these laws, in laws.stet.
 - In order mode, equal values match only equal values, apart from an outlier.
 - Intervals are exact, however large the integers are.
 
+These are proved for the same types at both paces, and for every reach. pace_rules.stet defines the
+points, and the laws are in point_laws.stet, paced_laws.stet and outline_laws.stet.
+
+- Sequences and examples are reduced to just the points that are described above. Points are in order
+  and don't overlap, and each has its value at both its first and its last position.
+- A search returns what an `Index` of the points' values returns for the example's, in the same order,
+  so the guarantees above hold of points. Each start, last position and outlier's offset is that of
+  the right point in your own sequence, and so is each of `point_positions`.
+- No occurrence is returned twice, and those that tie are in order of sequence and start.
+- Nothing is refused but a NaN or an empty example, and a failure for a NaN holds the position of the
+  first in what you gave. No call panics or runs forever, so long as `point_positions` is given an
+  occurrence from its own index.
+- A strictly increasing transformation never changes the list that `find` returns.
+- Repeating a value in place doesn't change the points' values, which are all that a search compares.
+  At turns with a reach of 0, nor does inserting a value that lies between its two neighbors.
+
 These are proved for Int, in every mode, in outliers.stet.
 
 - If another Int at one position would make a stretch match, it matches with that position left out.
@@ -120,11 +219,15 @@ These are proved for Int, in every mode, in outliers.stet.
 - The wording of each failure.
 - That a search verifies each candidate just once, and that a lookup doesn't scan the index. No limit
   on time or memory is proved.
+- That a long reach doesn't slow indexing. test/large.sh indexes ten million values at each pace.
+- That whole results differ only in their positions after a value is repeated or a leg is filled in.
+  What's proved is that the points' values are the same.
 - Searches of other types: text, decimals, tuples, lists, records and ranged integers.
   test/importer.sh also checks that a program which searches those can be released.
 
 Whole results are also compared with a slow model: on every short pattern, on generated and long
-ones, across each integer type's range, and on floats that are very close or very large.
+ones, across each integer type's range, and on floats that are very close or very large. At each pace,
+they're compared on generated sequences and random walks, and so are the points of every short one.
 
 One thing is checked at run time: if you give `find` a variable of type `Mode`, your call panics when
 that holds `:intervals`. Use the type `RelativeMode` to rule it out. `RelativeMode.of(mode)` converts

@@ -68,6 +68,17 @@ test "a reach says how long a wiggle to ignore" {
   expect index.point_positions(found[0]) == [0, 4, 8]
 }
 
+test "README.md's noisy chart is found with a reach of 2 to 4" {
+  prices: List<Int> = [
+    20, 30, 28, 40, 50, 44, 37, 30, 45, 43, 58, 70, 60, 62, 50, 40, 47, 54, 60, 45, 47, 25, 10,
+  ]
+
+  reach = each(0..=8)
+  index = index_of(prices, Pace.turns(reach))
+  marks = index.find([2, 5, 3, 7, 4, 6, 1], :order).map(found => index.point_positions(found))
+  if 2 <= reach <= 4 { expect marks == [[0, 4, 7, 11, 15, 18, 22]] } else { expect marks == [] }
+}
+
 test "a reach that's longer than a sequence leaves its lowest and highest values" {
   index = index_of([1, 4, 3, 6, 9, 7, 8, 5, 2], Pace.turns(each(1_000, Int.max_value())))
   expect index.find([1, 3, 2], :order) == []
