@@ -1,7 +1,9 @@
 # Notes
 
 ## Open questions about the spec
-None.
+- Should a result take in a gap at its edge? The ticket counts a missing value as a repeat "for
+  matching", and has no case of this. Rule 9 says that a position points at a value that matched, so
+  it doesn't: in NaN 1 2 NaN, the example 1 2 is found from 1 to 2. Filled in by hand, it's 0 to 3.
 
 ## Rules that must always hold
 1. Every occurrence is found, once, even if it overlaps another.
@@ -22,6 +24,11 @@ None.
     positions in the results. At turns with a reach of 0, so does inserting a value that lies
     between its two neighbors.
 11. A program that chooses no pace pays nothing for paces, in time, memory or changes to its code.
+12. With missing values, the shapes that are found, their modes, their ranking and the points that
+    are blamed are the same as if the caller had filled each gap with the last known value before
+    it, or at the start of a sequence with the first.
+13. A program that doesn't allow missing values pays nothing for them, in time or changes to its
+    code, and has every NaN refused.
 
 ## Other rules
 - An exception is one wrong *value* in every mode, and not one wrong step. So among directions, the
@@ -43,3 +50,7 @@ None.
   last positions are sure to hold its value.
 - Points are settled before matching. An outlier's replacement may equal its neighbor, or not be a
   turn, and it's still one point.
+- A point's first and last positions are those of known values, so no position in a result is that of
+  a missing one. A gap between two points, or at either end of a sequence, belongs to no point.
+- A value is missing if it isn't equal to itself. So a tuple, list or record that holds a NaN is
+  missing as a whole, just as it's refused as a whole when missing values aren't allowed.
