@@ -34,11 +34,20 @@ pub fn for_examples(pace: Pace) -> Pace {
 // Two positions in a sequence, which both hold the point's value.
 pub data Point { first: Size, last: Size }
 
-pub fn reduce<T: Ordered + Copy>(values: [T], pace: Pace) -> List<Point> {
-  claim if is_ordered(values) { result == points_of(values, pace) }
+// Without allow_missing, it spends no time looking for NaNs, so there mustn't be any.
+pub fn reduce<T: Ordered + Copy>(
+  values: [T],
+  pace: Pace,
+  allow_missing: Bool = false,
+) -> List<Point> {
+  claim if allow_missing or is_ordered(values) { result == points_of(values, pace) }
 
-  singles = List.filled_by(values.size, at => Point { first: at, last: at })
+  var singles = List.filled_by(values.size, at => Point { first: at, last: at })
   prove singles == one_each(values)
+
+  // A repeat would only join its neighbor, so dropping a missing value leaves the same shape as
+  // filling it in. This way no point starts or ends on one.
+  if allow_missing { singles = drop(singles, values.map(value => value != value)) }
   held = join_equal(values, singles)
   if not pace.keeps_only_turns { return held }
   left = join_equal(values, drop(held, find_wiggles(values_at(values, held), pace.reach)))

@@ -6,7 +6,7 @@ import ./pace { Pace, Point }
 pub spec fn points_of<T: Exact + Ordered>(values: [T], pace: Pace) -> [Point] {
   claim are_inside(result, values)
 
-  held = joined(values, one_each(values))
+  held = joined(values, known(values))
   if not pace.keeps_only_turns { return held }
   left = joined(values, without(held, wiggles(heights(values, held), pace.reach)))
   without(left, mid_legs(heights(values, left)))
@@ -24,6 +24,15 @@ pub spec fn one_each<T: Exact>(values: [T]) -> [Point] {
 
   range_list(0, values.size).map(at => Point { first: at, last: at })
 }
+
+// A point for each position whose value isn't missing.
+pub spec fn known<T: Exact + Ordered>(values: [T]) -> [Point] {
+  require values.size <= 1 << 56
+
+  without(one_each(values), gaps(values))
+}
+
+pub spec fn gaps<T: Exact + Ordered>(values: [T]) -> [Bool] { values.map(value => value != value) }
 
 // Equal neighbors become one point, from the first's first position to the last's last.
 pub spec fn joined<T: Exact + Ordered>(values: [T], points: [Point]) -> [Point] {

@@ -28,15 +28,20 @@ pub type PacedIndex<T: Ordered + Owned + Copy> {
 }
   claim @points.size == @sequences.size and @reduced.sequences.size == @sequences.size
   claim every at, values in @sequences {
-    is_ordered(values)
-      and @points[at] == points_of(values, @pace)
+    @points[at] == points_of(values, @pace)
       and are_in_order(@points[at], values)
       and identical(@reduced.sequences[at], heights(values, @points[at]))
   }
 
-pub fn PacedIndex.new(take sequences: List<List<T>>, pace: Pace) -> PacedIndex<T>
-    fails UnorderedValue {
-  claim succeeds == every values in old sequences { is_ordered(values) }
+// Fails on a NaN, unless allow_missing says to take it as a missing value. That matches as a repeat
+// of the last known value before it, or at the start of a sequence, of the first. It keeps its
+// position, but the positions in a result are always those of known values.
+pub fn PacedIndex.new(
+  take sequences: List<List<T>>,
+  pace: Pace,
+  allow_missing: Bool = false,
+) -> PacedIndex<T> fails UnorderedValue {
+  claim succeeds == (allow_missing or every values in old sequences { is_ordered(values) })
   claim if succeeds {
     identical(result.sequences, old sequences) and result.pace == pace
   }
@@ -45,9 +50,9 @@ pub fn PacedIndex.new(take sequences: List<List<T>>, pace: Pace) -> PacedIndex<T
     is_first_unordered_in(old sequences, sequence, position)
   }
 
-  check_sequences(sequences)
+  if not allow_missing { check_sequences(sequences) }
 
-  points = sequences.map(values => reduce(values, pace))
+  points = sequences.map(values => reduce(values, pace, allow_missing))
   prove every at, values in sequences { are_in_order(points[at], values) } by {
     points_are_in_order(values, pace)
   }

@@ -6,9 +6,9 @@ fn index_of(values: [Int], pace: Pace) -> PacedIndex<Int> {
   PacedIndex<Int>.new([values.list()], pace)
 }
 
-fn each_pace() -> Pace { each(Pace.held(), Pace.turns()) }
+pub fn each_pace() -> Pace { each(Pace.held(), Pace.turns()) }
 
-fn extents(found: [PacedOccurrence]) -> List<(Int, Int)> {
+pub fn extents(found: [PacedOccurrence]) -> List<(Int, Int)> {
   found.map(each => (Int(each.start), Int(each.last)))
 }
 
