@@ -5,9 +5,9 @@ import random
 import updown { Index, Mode, Outlier, Pace, PacedIndex, PacedOccurrence, Reach, RelativeMode }
 import ./model { Small, all_lists, model, stretched }
 
-type ModelPace = held | turns(Reach)
+pub type ModelPace = held | turns(Reach)
 
-fn ModelPace.real(self) -> Pace {
+pub fn ModelPace.real(self) -> Pace {
   match self {
     :held => Pace.held()
     :turns(reach) => Pace.turns(reach)
@@ -51,9 +51,9 @@ fn reduce(values: [Int], pace: ModelPace) -> List<Point> {
 }
 
 // An occurrence, and the first position of each of its points.
-type Marked = (PacedOccurrence, List<Size>)
+pub type Marked = (PacedOccurrence, List<Size>)
 
-fn paced_model(
+pub fn paced_model(
   sequences: [List<Int>],
   pace: ModelPace,
   example: [Int],
@@ -81,7 +81,10 @@ fn paced_model(
   })
 }
 
-fn marked(index: PacedIndex<Int>, found: [PacedOccurrence]) -> List<Marked> {
+pub fn marked<T: Ordered + Owned + Copy>(
+  index: PacedIndex<T>,
+  found: [PacedOccurrence],
+) -> List<Marked> {
   found.map(each => (each, index.point_positions(each)))
 }
 
@@ -101,11 +104,11 @@ fn expect_agreement(sequences: List<List<Int>>, pace: ModelPace, example: [Int])
   }
 }
 
-fn each_pace() -> ModelPace {
+pub fn each_pace() -> ModelPace {
   each(:held, :turns(0), :turns(1), :turns(2), :turns(3), :turns(5), :turns(Int.max_value()))
 }
 
-fn widened(values: [Small]) -> List<Int> { values.map(value => Int(value)) }
+pub fn widened(values: [Small]) -> List<Int> { values.map(value => Int(value)) }
 
 // An example of one value is found at every point, so this compares the points themselves.
 test "every short sequence has the model's points" {
