@@ -3,7 +3,10 @@
 // Nothing here is compiled, and it's proved for the types that proved.stet names.
 
 import ./pace { Pace, Point }
-import ./pace_rules { are_inside, heights, joined, mid_legs, one_each, points_of, wiggles, without }
+import ./pace_rules {
+  are_inside, gaps, heights, joined, known, mid_legs, one_each, points_of, wiggles, without,
+}
+import ./point_laws { none_is_dropped }
 import ./rules { is_ordered }
 
 spec fn outline<T: Ordered>(values: [T], pace: Pace) -> [T] {
@@ -27,6 +30,8 @@ pub proof fn repeating_keeps_outline<T: Ordered>(values: [T], longer: [T], at: S
 
   if not applies { return }
   repeat_is_merged(values, longer, at)
+  none_is_dropped(values, gaps(values))
+  none_is_dropped(longer, gaps(longer))
   outline_is_of_merged(values, pace)
   outline_is_of_merged(longer, pace)
 }
@@ -48,16 +53,17 @@ proof fn repeat_is_merged<T: Ordered>(values: [T], longer: [T], at: Int) {
   if at < end { repeat_is_merged(values[..end], longer[..end + 1], at) }
 }
 
-// An outline can be worked out from the merged values alone, without any positions.
+// An outline can be worked out from the merged known values alone, without any positions.
 proof fn outline_is_of_merged<T: Ordered>(values: [T], pace: Pace) {
-  spec runs = merged(values)
+  spec runs = merged(without(values, gaps(values)))
   spec calm = merged(without(runs, wiggles(runs, pace.reach)))
   claim identical(outline(values, pace), if pace.keeps_only_turns { turns(calm) } else { runs })
 
   // Each stage does to the points what merging or dropping does to their values.
   prove identical(heights(values, one_each(values)), values)
-  joining_merges(values, one_each(values))
-  held = joined(values, one_each(values))
+  dropping_drops_heights(values, one_each(values), gaps(values))
+  joining_merges(values, known(values))
+  held = joined(values, known(values))
   is_wiggle = wiggles(heights(values, held), pace.reach)
   dropping_drops_heights(values, held, is_wiggle)
   joining_merges(values, without(held, is_wiggle))
@@ -111,19 +117,13 @@ spec fn fills_a_leg<T: Ordered>(longer: [T], values: [T], at: Int) -> Bool {
 }
 
 proof fn outline_is_turns<T: Ordered>(values: [T]) {
+  require is_ordered(values)
   claim identical(outline(values, Pace.turns(reach: 0)), turns(merged(values)))
 
   outline_is_of_merged(values, Pace.turns(reach: 0))
+  none_is_dropped(values, gaps(values))
   none_is_dropped(merged(values), wiggles(merged(values), 0))
   merging_twice(values)
-}
-
-proof fn none_is_dropped<T: Exact>(values: [T], is_dropped: [Bool]) {
-  require is_dropped.size == values.size, every flag in is_dropped { not flag }
-  claim identical(without(values, is_dropped), values)
-
-  end = values.size - 1
-  if end >= 0 { none_is_dropped(values[..end], is_dropped[..end]) }
 }
 
 proof fn merging_twice<T: Exact + Ordered>(values: [T]) {

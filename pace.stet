@@ -1,7 +1,8 @@
 // Reduces a sequence to points, so that a shape can be found however long its parts last.
 
 import ./direction { is_turn }
-import ./pace_rules { are_inside, heights, joined, mid_legs, one_each, points_of, without }
+import ./pace_rules { are_inside, heights, joined, known, mid_legs, one_each, points_of, without }
+import ./point_laws { all_are_known, held_are_in_order }
 import ./rules { is_ordered }
 import ./wiggles { Reach, find_wiggles }
 
@@ -42,14 +43,11 @@ pub fn reduce<T: Ordered + Copy>(
 ) -> List<Point> {
   claim if allow_missing or is_ordered(values) { result == points_of(values, pace) }
 
-  var singles = List.filled_by(values.size, at => Point { first: at, last: at })
-  prove singles == one_each(values)
-
-  // A repeat would only join its neighbor, so dropping a missing value leaves the same shape as
-  // filling it in. This way no point starts or ends on one.
-  if allow_missing { singles = drop(singles, values.map(value => value != value)) }
-  held = join_equal(values, singles)
+  held = join_equal(values, find_known(values, allow_missing))
   if not pace.keeps_only_turns { return held }
+
+  // No held point is a NaN, as find_wiggles needs.
+  proof held_are_in_order(values)
   left = join_equal(values, drop(held, find_wiggles(values_at(values, held), pace.reach)))
   drop(left, find_mid_legs(values_at(values, left)))
 }
@@ -58,6 +56,18 @@ pub fn values_at<T: Copy>(values: [T], points: [Point]) -> List<T> {
   claim if are_inside(points, values) { identical(result, heights(values, points)) }
 
   points.map(point => values[point.first])
+}
+
+// Makes a point of each value that isn't missing. A repeat would only join its neighbor, so
+// dropping a missing value leaves the same shape as filling it in, and no point starts or ends on
+// it.
+fn find_known<T: Ordered>(values: [T], allow_missing: Bool) -> List<Point> {
+  claim if allow_missing or is_ordered(values) { result == known(values) }
+
+  singles = List.filled_by(values.size, at => Point { first: at, last: at })
+  prove singles == one_each(values)
+  proof all_are_known(values)
+  if allow_missing { drop(singles, values.map(value => value != value)) } else { singles }
 }
 
 // Makes one point of each run of neighbors that have equal values.

@@ -27,8 +27,6 @@ pub spec fn one_each<T: Exact>(values: [T]) -> [Point] {
 
 // A point for each position whose value isn't missing.
 pub spec fn known<T: Exact + Ordered>(values: [T]) -> [Point] {
-  require values.size <= 1 << 56
-
   without(one_each(values), gaps(values))
 }
 

@@ -4,7 +4,10 @@
 
 import ./laws { are_transformed, is_transformed, transforming_changes_nothing }
 import ./pace { Pace, Point, for_examples }
-import ./pace_rules { are_inside, heights, joined, mid_legs, one_each, points_of, wiggles, without }
+import ./pace_rules {
+  are_inside, heights, joined, known, mid_legs, one_each, points_of, wiggles, without,
+}
+import ./point_laws { all_are_known }
 import ./rules { is_ordered }
 import ./updown { PacedIndex, RelativeMode }
 
@@ -14,6 +17,7 @@ pub proof fn held_points_are_runs<T: Ordered>(values: [T]) {
     are_runs(points_of(values, Pace.held()), values, values.size)
   }
 
+  all_are_known(values)
   if is_ordered(values) { runs_so_far(values, values.size) }
 }
 
@@ -83,10 +87,12 @@ proof fn transforming_keeps_points<T: Ordered, U: Ordered>(before: [T], after: [
     heights(after, points_of(after, pace)),
   )
 
-  prove one_each(before) == one_each(after)
+  all_are_known(before)
+  all_are_known(after)
+  prove known(before) == known(after)
 
-  transforming_keeps_joins(before, after, one_each(before))
-  held = joined(before, one_each(before))
+  transforming_keeps_joins(before, after, known(before))
+  held = joined(before, known(before))
   transforming_keeps_drops(heights(before, held), heights(after, held), pace.reach)
   kept = without(held, wiggles(heights(before, held), pace.reach))
   transforming_keeps_joins(before, after, kept)

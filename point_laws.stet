@@ -2,7 +2,9 @@
 // proved.stet names.
 
 import ./pace { Pace, Point }
-import ./pace_rules { are_inside, heights, joined, mid_legs, one_each, points_of, wiggles, without }
+import ./pace_rules {
+  are_inside, gaps, heights, joined, known, mid_legs, one_each, points_of, wiggles, without,
+}
 import ./rules { is_ordered }
 
 // Points follow one another without overlapping.
@@ -12,7 +14,8 @@ pub spec fn are_apart(points: [Point]) -> Bool {
   }
 }
 
-// They do so inside the sequence, and each has its value at both of its ends.
+// They do so inside the sequence, and each has its value at both of its ends. A NaN equals nothing,
+// so neither end is a missing value.
 pub spec fn are_in_order<T: Ordered>(points: [Point], values: [T]) -> Bool {
   are_apart(points)
     and are_inside(points, values)
@@ -20,18 +23,33 @@ pub spec fn are_in_order<T: Ordered>(points: [Point], values: [T]) -> Bool {
 }
 
 pub proof fn points_are_in_order<T: Ordered>(values: [T], pace: Pace) {
-  claim if is_ordered(values) { are_in_order(points_of(values, pace), values) }
+  claim are_in_order(points_of(values, pace), values)
 
-  if not is_ordered(values) { return }
-
-  // Each of the four stages keeps the order.
-  joining_keeps_order(values, one_each(values))
-  held = joined(values, one_each(values))
+  // Each stage keeps the order.
+  held_are_in_order(values)
+  held = joined(values, known(values))
   is_wiggle = wiggles(heights(values, held), pace.reach)
   dropping_keeps_order(values, held, is_wiggle)
   joining_keeps_order(values, without(held, is_wiggle))
   left = joined(values, without(held, is_wiggle))
   dropping_keeps_order(values, left, mid_legs(heights(values, left)))
+}
+
+pub proof fn held_are_in_order<T: Ordered>(values: [T]) {
+  claim are_in_order(joined(values, known(values)), values)
+
+  known_are_in_order(values, values.size)
+  joining_keeps_order(values, known(values))
+}
+
+proof fn known_are_in_order<T: Ordered>(values: [T], size: Int) {
+  require 0 <= size <= values.size
+
+  spec points = without(one_each(values)[..size], gaps(values)[..size])
+  claim are_in_order(points, values) and every point in points { point.last < size }
+  claim points.size > 0 or every at in 0..size { values[at] != values[at] }
+
+  if size > 0 { known_are_in_order(values, size - 1) }
 }
 
 proof fn joining_keeps_order<T: Ordered>(values: [T], points: [Point]) {
@@ -55,7 +73,27 @@ proof fn dropping_keeps_order<T: Ordered>(values: [T], points: [Point], is_dropp
   }
 }
 
-// With a reach of 0, only an empty sequence has no points. So no example is reduced to nothing.
+// Only a NaN is missing.
+pub proof fn all_are_known<T: Ordered>(values: [T]) {
+  claim if is_ordered(values) { known(values) == one_each(values) }
+
+  if is_ordered(values) { none_is_dropped(one_each(values), gaps(values)) }
+}
+
+pub proof fn none_is_dropped<T: Exact>(values: [T], is_dropped: [Bool]) {
+  require is_dropped.size == values.size, every flag in is_dropped { not flag }
+  claim identical(without(values, is_dropped), values)
+
+  end = values.size - 1
+  if end >= 0 { none_is_dropped(values[..end], is_dropped[..end]) }
+}
+
+// With a reach of 0, a sequence that has a known value has a point. So no example is reduced to
+// nothing.
 pub proof fn some_point_is_left<T: Ordered>(values: [T], pace: Pace) {
-  claim if pace.reach == 0 and values.size > 0 { points_of(values, pace).size > 0 }
+  claim if pace.reach == 0 and (any value in values { value == value }) {
+    points_of(values, pace).size > 0
+  }
+
+  known_are_in_order(values, values.size)
 }
