@@ -9,7 +9,7 @@ import ./pace_rules {
 import ./point_laws { none_is_dropped }
 import ./rules { is_ordered }
 
-spec fn outline<T: Ordered>(values: [T], pace: Pace) -> [T] {
+pub spec fn outline<T: Ordered>(values: [T], pace: Pace) -> [T] {
   heights(values, points_of(values, pace))
 }
 
@@ -36,8 +36,18 @@ pub proof fn repeating_keeps_outline<T: Ordered>(values: [T], longer: [T], at: S
   outline_is_of_merged(longer, pace)
 }
 
+// Leaves out the missing values.
+pub spec fn known_values<T: Exact + Ordered>(values: [T]) -> [T] {
+  claim is_ordered(result)
+  claim identical(result, without(values, gaps(values)))
+
+  value = values.last() else return []
+  before = known_values(values[..values.size - 1])
+  if value == value { before + [value] } else { before }
+}
+
 // Keeps the first of each run of equal values.
-spec fn merged<T: Exact + Ordered>(values: [T]) -> [T] {
+pub spec fn merged<T: Exact + Ordered>(values: [T]) -> [T] {
   claim (result.size == 0) == (values.size == 0)
 
   value = values.last() else return []
@@ -54,8 +64,8 @@ proof fn repeat_is_merged<T: Ordered>(values: [T], longer: [T], at: Int) {
 }
 
 // An outline can be worked out from the merged known values alone, without any positions.
-proof fn outline_is_of_merged<T: Ordered>(values: [T], pace: Pace) {
-  spec runs = merged(without(values, gaps(values)))
+pub proof fn outline_is_of_merged<T: Ordered>(values: [T], pace: Pace) {
+  spec runs = merged(known_values(values))
   spec calm = merged(without(runs, wiggles(runs, pace.reach)))
   claim identical(outline(values, pace), if pace.keeps_only_turns { turns(calm) } else { runs })
 

@@ -181,7 +181,7 @@ spec fn PacedIndex.fits(self, found: Occurrence, size: Size) -> Bool {
 }
 
 // The two lists have the same occurrences in the same order, counted in positions and in points.
-spec fn PacedIndex.stand_for(
+internal spec fn PacedIndex.stand_for(
   self,
   found: [PacedOccurrence],
   in_points: [Occurrence],

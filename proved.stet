@@ -2,6 +2,7 @@
 // they're used with, so it uses them with each type that README.md names.
 
 import ./direction_index { candidates_have_room }
+import ./gap_laws { gaps_match_as_if_filled, results_avoid_gaps }
 import ./integer { Integer }
 import ./laws {
   are_transformed, both_calls_find_the_same, integer_ties_match_only_ties, intervals_are_exact,
@@ -18,6 +19,7 @@ pub data Search<T: Owned> {
   mode: Mode,
   allow_outlier: Bool,
   pace: Pace,
+  allow_missing: Bool,
 }
 
 pub fn search_f32(search: Search<F32>) { by_order(search) }
@@ -37,12 +39,15 @@ fn by_order<T: Ordered + Owned + Copy>(search: Search<T>) {
   claim never panics
   claim terminates
 
-  Search { sequences, example, mode, allow_outlier, pace } = search
+  Search { sequences, example, mode, allow_outlier, pace, allow_missing } = search
   if mode is :intervals { return }
+
+  // This comes first, or a sequence with a missing value would be refused before it got here.
+  paced = PacedIndex<T>.new(sequences, pace, allow_missing)
+  for found in paced.find(example, mode, allow_outlier) { _ = paced.point_positions(found) }
+
   index = Index<T>.new(sequences)
   _ = index.find(example, mode, allow_outlier)
-  paced = PacedIndex<T>.new(sequences, pace)
-  for found in paced.find(example, mode, allow_outlier) { _ = paced.point_positions(found) }
 
   // Citing a law has it proved for T, and for any arguments.
   proof {
@@ -53,6 +58,8 @@ fn by_order<T: Ordered + Owned + Copy>(search: Search<T>) {
     repeating_keeps_outline(example, example, 0, pace)
     filling_keeps_outline(example, example, 0)
     transforming_keeps_results(paced, example, paced, example, mode, allow_outlier)
+    gaps_match_as_if_filled(paced, paced, example, mode, allow_outlier)
+    results_avoid_gaps(paced, example, mode, allow_outlier)
   }
 }
 
@@ -62,10 +69,10 @@ fn in_every_mode<T: Ordered + Owned + Copy + Integer>(search: Search<T>) {
 
   by_order(search)
 
-  Search { sequences, example, mode, allow_outlier, pace } = search
+  Search { sequences, example, mode, allow_outlier, pace, allow_missing } = search
   index = Index<T>.new(sequences)
   _ = index.find_with_intervals(example, mode, allow_outlier)
-  paced = PacedIndex<T>.new(sequences, pace)
+  paced = PacedIndex<T>.new(sequences, pace, allow_missing)
   for found in paced.find_with_intervals(example, mode, allow_outlier) {
     _ = paced.point_positions(found)
   }
