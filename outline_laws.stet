@@ -23,15 +23,16 @@ spec fn has_one_more<T: Ordered>(longer: [T], values: [T], at: Int) -> Bool {
     }
 }
 
-// At any pace and reach, a value may be repeated in place.
+// At any pace and reach, a value may be repeated in place, and gaps may be added or taken away.
 pub proof fn repeating_keeps_outline<T: Ordered>(values: [T], longer: [T], at: Size, pace: Pace) {
-  spec applies = has_one_more(longer, values, at) and longer[at + 1] == longer[at]
-  claim if applies { identical(outline(longer, pace), outline(values, pace)) }
+  spec before = known_values(values)
+  spec after = known_values(longer)
+  spec is_repeated = has_one_more(after, before, at) and after[at + 1] == after[at]
+  claim if is_repeated or identical(after, before) {
+    identical(outline(longer, pace), outline(values, pace))
+  }
 
-  if not applies { return }
-  repeat_is_merged(values, longer, at)
-  none_is_dropped(values, gaps(values))
-  none_is_dropped(longer, gaps(longer))
+  if is_repeated { repeat_is_merged(before, after, at) }
   outline_is_of_merged(values, pace)
   outline_is_of_merged(longer, pace)
 }
@@ -39,6 +40,7 @@ pub proof fn repeating_keeps_outline<T: Ordered>(values: [T], longer: [T], at: S
 // Leaves out the missing values.
 pub spec fn known_values<T: Exact + Ordered>(values: [T]) -> [T] {
   claim is_ordered(result)
+  claim if is_ordered(values) { identical(result, values) }
   claim identical(result, without(values, gaps(values)))
 
   value = values.last() else return []
@@ -105,14 +107,14 @@ proof fn dropping_drops_heights<T: Ordered>(values: [T], points: [Point], is_dro
 }
 
 // At turns with a reach of 0, a value may be inserted between a lower neighbor and a higher one.
+// Either sequence may have gaps anywhere.
 pub proof fn filling_keeps_outline<T: Ordered>(values: [T], longer: [T], at: Size) {
   spec pace = Pace.turns(reach: 0)
-  claim if fills_a_leg(longer, values, at) {
-    identical(outline(longer, pace), outline(values, pace))
-  }
+  spec applies = fills_a_leg(known_values(longer), known_values(values), at)
+  claim if applies { identical(outline(longer, pace), outline(values, pace)) }
 
-  if not fills_a_leg(longer, values, at) { return }
-  filling_keeps_turns(values, longer, at)
+  if not applies { return }
+  filling_keeps_turns(known_values(values), known_values(longer), at)
 
   // With no wiggles to drop, each outline is just those turns.
   outline_is_turns(values)
@@ -127,13 +129,12 @@ spec fn fills_a_leg<T: Ordered>(longer: [T], values: [T], at: Int) -> Bool {
 }
 
 proof fn outline_is_turns<T: Ordered>(values: [T]) {
-  require is_ordered(values)
-  claim identical(outline(values, Pace.turns(reach: 0)), turns(merged(values)))
+  spec runs = merged(known_values(values))
+  claim identical(outline(values, Pace.turns(reach: 0)), turns(runs))
 
   outline_is_of_merged(values, Pace.turns(reach: 0))
-  none_is_dropped(values, gaps(values))
-  none_is_dropped(merged(values), wiggles(merged(values), 0))
-  merging_twice(values)
+  none_is_dropped(runs, wiggles(runs, 0))
+  merging_twice(known_values(values))
 }
 
 proof fn merging_twice<T: Exact + Ordered>(values: [T]) {

@@ -2,12 +2,12 @@
 // types that proved.stet names. The package's code mustn't import this, or each importer's release
 // would have to prove laws.stet again.
 
-import ./laws { are_transformed, is_transformed, transforming_changes_nothing }
+import ./laws { is_transformed, transforming_changes_nothing }
 import ./pace { Pace, Point, for_examples }
 import ./pace_rules {
-  are_inside, heights, joined, known, mid_legs, one_each, points_of, wiggles, without,
+  are_inside, gaps, heights, joined, known, mid_legs, one_each, points_of, wiggles, without,
 }
-import ./point_laws { all_are_known }
+import ./point_laws { all_are_known, points_are_in_order }
 import ./rules { is_ordered }
 import ./updown { PacedIndex, RelativeMode }
 
@@ -54,7 +54,11 @@ pub proof fn transforming_keeps_results<T: Ordered + Owned + Copy, U: Ordered + 
   spec applies = not example.is_empty()
     and index.pace == other_index.pace
     and is_transformed(example, other_example)
-    and are_transformed(index.sequences, other_index.sequences)
+    and other_index.sequences.size == index.sequences.size
+    and every at, values in index.sequences {
+      is_transformed_where_known(values, other_index.sequences[at])
+    }
+
   claim if applies {
     index.find(example, mode, allow_outlier) == other_index.find(other_example, mode, allow_outlier)
   }
@@ -78,17 +82,27 @@ pub proof fn transforming_keeps_results<T: Ordered + Owned + Copy, U: Ordered + 
   )
 }
 
+// The lists have the same gaps, if any, and the rest of one is a strictly increasing transformation
+// of the other. A NaN is neither lower nor higher than anything.
+spec fn is_transformed_where_known<T: Ordered, U: Ordered>(before: [T], after: [U]) -> Bool {
+  after.size == before.size and gaps(after) == gaps(before) and every i in 0..before.size {
+    every j in 0..before.size { (after[i] < after[j]) == (before[i] < before[j]) }
+  }
+}
+
 // A strictly increasing transformation leaves every point where it was, at any pace and reach.
 proof fn transforming_keeps_points<T: Ordered, U: Ordered>(before: [T], after: [U], pace: Pace) {
-  require is_transformed(before, after)
+  require is_transformed_where_known(before, after)
   claim points_of(before, pace) == points_of(after, pace)
   claim is_transformed(
     heights(before, points_of(before, pace)),
     heights(after, points_of(after, pace)),
   )
 
-  all_are_known(before)
-  all_are_known(after)
+  // No point is a NaN, so the points' values are transformed in the usual sense.
+  points_are_in_order(before, pace)
+
+  prove one_each(before) == one_each(after)
   prove known(before) == known(after)
 
   transforming_keeps_joins(before, after, known(before))
@@ -105,7 +119,7 @@ proof fn transforming_keeps_joins<T: Ordered, U: Ordered>(
   after: [U],
   points: [Point],
 ) {
-  require is_transformed(before, after), are_inside(points, before)
+  require is_transformed_where_known(before, after), are_inside(points, before)
   claim joined(before, points) == joined(after, points)
 
   if points.size > 0 {
@@ -114,6 +128,6 @@ proof fn transforming_keeps_joins<T: Ordered, U: Ordered>(
 }
 
 proof fn transforming_keeps_drops<T: Ordered, U: Ordered>(before: [T], after: [U], reach: Int) {
-  require is_transformed(before, after)
+  require is_transformed_where_known(before, after)
   claim wiggles(before, reach) == wiggles(after, reach) and mid_legs(before) == mid_legs(after)
 }
