@@ -52,6 +52,10 @@ fn main() {
 
   held = PacedIndex<Note>.new([[60, 60, 72, 0, 115, 127, 127]], Pace.held())
   Console.print("paced ranged {held.find_with_intervals([0, 12]).map(found => found.last)}")
+
+  quotes: List<(Int, F64)> = [(1, 2.0), (9, 0.0 / 0.0), (1, 2.5)]
+  gapped = PacedIndex<(Int, F64)>.new([quotes], Pace.turns(), allow_missing: true)
+  Console.print("missing {gapped.find([(0, 0.0), (1, 0.0)], :order).map(found => found.last)}")
 }
 END
 stet release
@@ -70,4 +74,5 @@ paced tuple [([0, 1], 2), ([3, 4], 4), ([0, 1], 2), ([3, 4], 4)]
 paced list [([0, 1], 2), ([3, 4], 4), ([0, 1], 2), ([3, 4], 4)]
 paced record [([0, 1], 2), ([3, 4], 4), ([0, 1], 2), ([3, 4], 4)]
 paced ranged [2, 6]
+missing [2]
 END
