@@ -57,7 +57,6 @@ proof fn gaps_keep_outline<T: Ordered>(values: [T], filled: [T], pace: Pace) {
   claim identical(outline(values, pace), outline(filled, pace))
 
   if known_values(values).size > 0 { filled_so_far(values, values.size) }
-  prove identical(merged(known_values(filled)), merged(known_values(values)))
   outline_is_of_merged(values, pace)
   outline_is_of_merged(filled, pace)
 }

@@ -103,8 +103,8 @@ proof fn transforming_keeps_points<T: Ordered, U: Ordered>(before: [T], after: [
   points_are_in_order(before, pace)
 
   prove one_each(before) == one_each(after)
-  prove known(before) == known(after)
 
+  // Each stage joins or drops the same points.
   transforming_keeps_joins(before, after, known(before))
   held = joined(before, known(before))
   transforming_keeps_drops(heights(before, held), heights(after, held), pace.reach)

@@ -77,6 +77,7 @@ proof fn dropping_keeps_order<T: Ordered>(values: [T], points: [Point], is_dropp
 pub proof fn all_are_known<T: Ordered>(values: [T]) {
   claim if is_ordered(values) { known(values) == one_each(values) }
 
+  // With no gaps, there's nothing to drop.
   if is_ordered(values) { none_is_dropped(one_each(values), gaps(values)) }
 }
 
@@ -94,6 +95,4 @@ pub proof fn some_point_is_left<T: Ordered>(values: [T], pace: Pace) {
   claim if pace.reach == 0 and (any value in values { value == value }) {
     points_of(values, pace).size > 0
   }
-
-  known_are_in_order(values, values.size)
 }
