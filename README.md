@@ -103,7 +103,7 @@ and failures as above. An outlier is one point, so a wrong note counts once howe
 
 | Call | What it does |
 |-|-|
-| `PacedIndex<T>.new(sequences, pace)` | Indexes the sequences' points. `index.sequences` reads back as it was given. It takes the same types as `Index`, though generic code has to ask for `T: Ordered + Owned + Copy`. |
+| `PacedIndex<T>.new(sequences, pace, allow_missing: false)` | Indexes the sequences' points. `index.sequences` reads back as it was given. It takes the same types as `Index`, though generic code has to ask for `T: Ordered + Owned + Copy`. |
 | `index.find(…)`, `index.find_with_intervals(…)` | Take the same arguments as above, and return a `PacedOccurrence` for each match. |
 | `index.point_positions(found)` | Returns the first position of each point of an occurrence from this index. |
 
@@ -129,6 +129,38 @@ counts once. A peak stays only if nothing within the reach is higher, and a vall
   head and the two ends are left.
 - **To see the points that a reach leaves,** search for an example of one value, which matches at each
   of them. To find shapes of very different lengths, make an index for each of several reaches.
+
+### Missing values
+
+A NaN in a sequence is refused, unless you index at a pace with `allow_missing: true`. Then it's a
+missing value, such as a holiday or a breath.
+
+```stet
+import scope/updown { Pace, PacedIndex }
+
+fn main() {
+  missing = 0.0 / 0.0  // This is a NaN.
+  prices: List<F64> = [10.0, 12.0, 15.0, missing, 13.0, 16.0, 20.0, 17.0, 14.0, 17.0, 11.0, 9.0]
+
+  charts = PacedIndex<F64>.new([prices], Pace.turns(), allow_missing: true)
+  for found in charts.find([2.0, 5.0, 3.0, 7.0, 4.0, 6.0, 1.0], :order) {
+    days = charts.point_positions(found)
+    Console.print("the head is on day {days[3]}, and the shoulders on {days[1]} and {days[5]}")
+  }
+}
+```
+```text
+the head is on day 6, and the shoulders on 2 and 9
+```
+
+- **It matches as a repeat** of the last known value before it, or at the start of a sequence, of the
+  first. So a gap of any length makes no point, and uses up neither the reach nor the outlier. A
+  sequence with no known value has no points.
+- **It keeps its position,** and `index.sequences` reads back with its NaNs.
+- **Results point only at known values.** A point runs from its first known value to its last, so a
+  result may have a gap inside it but not at either end. In NaN 1 2 NaN, the example 1 2 is found from
+  position 1 to 2.
+- An infinity isn't missing, and a NaN in the example is still refused.
 
 ## Speed
 
@@ -159,6 +191,9 @@ shoulders of 7 points. A `PacedIndex` keeps the sequences, and for each point a 
 A longer reach takes no longer to index. At turns, the points always rise and fall alternately, so the
 index can only rule out about half of them. There a search's time grows with the number of points,
 and a longer example doesn't make it faster.
+
+bench/missing.stet indexed ten million floats in under a second at either pace, with none, half or all
+of them missing.
 
 ## What's proved
 
@@ -192,8 +227,9 @@ So are these laws, in laws.stet.
 - In order mode, equal values match only equal values, apart from an outlier.
 - Intervals are exact, however large the integers are.
 
-These are proved for the same types at both paces, and for every reach. pace_rules.stet defines the
-points, and the laws are in point_laws.stet, paced_laws.stet and outline_laws.stet.
+These are proved for the same types at both paces, and for every reach, with or without missing
+values. pace_rules.stet defines the points, and the laws are in point_laws.stet, paced_laws.stet,
+outline_laws.stet and gap_laws.stet.
 
 - Sequences and examples are reduced to just the points that are described above. Points are in order
   and don't overlap, and each has its value at both its first and its last position.
@@ -202,11 +238,15 @@ points, and the laws are in point_laws.stet, paced_laws.stet and outline_laws.st
   the right point in your own sequence, and so is each of `point_positions`.
 - No occurrence is returned twice, and those that tie are in order of sequence and start.
 - Nothing is refused but a NaN or an empty example, and a failure for a NaN holds the position of the
-  first in what you gave. No call panics or runs forever, so long as `point_positions` is given an
+  first in what you gave. A NaN in the example is always refused, and one in a sequence is unless you
+  allow missing values. No call panics or runs forever, so long as `point_positions` is given an
   occurrence from its own index.
 - A strictly increasing transformation never changes the list that `find` returns.
 - Repeating a value in place doesn't change the points' values, which are all that a search compares.
   At turns with a reach of 0, nor does inserting a value that lies between its two neighbors.
+- Across gaps, `find` matches the same points as if you had filled the gaps in by hand, counting each
+  sequence's points from its first. It gives them the same modes and ranking, and blames the same ones.
+- No result starts on a missing value, ends on one or blames one.
 
 These are proved for Int, in every mode, in outliers.stet.
 
@@ -219,7 +259,10 @@ These are proved for Int, in every mode, in outliers.stet.
 - The wording of each failure.
 - That a search verifies each candidate just once, and that a lookup doesn't scan the index. No limit
   on time or memory is proved.
-- That a long reach doesn't slow indexing. test/large.sh indexes ten million values at each pace.
+- That a long reach or a long gap doesn't slow indexing. test/large.sh indexes ten million values at
+  each pace.
+- That the positions in a result are those that filling the gaps in by hand would give, except that
+  one in a gap moves to the nearest known value of its point.
 - That whole results differ only in their positions after a value is repeated or a leg is filled in.
   What's proved is that the points' values are the same.
 - Searches of other types: text, decimals, tuples, lists, records and ranged integers.
@@ -227,7 +270,8 @@ These are proved for Int, in every mode, in outliers.stet.
 
 Whole results are also compared with a slow model: on every short pattern, on generated and long
 ones, across each integer type's range, and on floats that are very close or very large. At each pace,
-they're compared on generated sequences and random walks, and so are the points of every short one.
+they're compared on generated sequences and random walks, and so are the points of every short one,
+both with and without gaps.
 
 One thing is checked at run time: if you give `find` a variable of type `Mode`, your call panics when
 that holds `:intervals`. Use the type `RelativeMode` to rule it out. `RelativeMode.of(mode)` converts
