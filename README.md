@@ -204,16 +204,14 @@ directions or order. rules.stet defines a match, and proved.stet names the types
   allowed, ones with an outlier.
 - Whatever is returned lies inside one sequence, and matches in the mode that it names and in no
   stricter way that the call looks for.
-- An outlier is named only if the stretch needs one. The stretch matches in the mode that it names
-  once that position is left out, and every position for which that's so is named. One that would
-  only mend a looser mode isn't.
+- An outlier is named only if the stretch needs one. Apart from that value, the stretch matches in the
+  mode that it names. Every position that could be blamed in that mode is named, and no other.
 - No occurrence is ranked before a stricter one, and those that tie are in order of sequence and
   start.
-- Nothing is refused but a NaN or an empty example, and no call panics or runs forever. A failure for
-  a NaN holds the position of the first.
-- A search verifies only the stretches whose first 16 steps have the example's directions. If an
-  outlier is allowed, one of those steps or two adjacent ones may differ. A lookup never proposes a
-  place that's too near the end of its sequence to have those steps.
+- Nothing is refused but a NaN or an empty example. A failure for a NaN says where the first one is.
+- No call runs forever, and none panics unless you make one of the three mistakes listed below.
+- A search compares a stretch with the example only if their first 16 steps go the same way. If an
+  outlier is allowed, one of those steps or two adjacent ones may differ.
 
 So are these laws, in laws.stet.
 
@@ -233,26 +231,33 @@ outline_laws.stet and gap_laws.stet.
 
 - Sequences and examples are reduced to just the points that are described above. Points are in order
   and don't overlap, and each has its value at both its first and its last position.
-- A search returns what an `Index` of the points' values returns for the example's, in the same order,
-  so the guarantees above hold of points. Each start, last position and outlier's offset is that of
-  the right point in your own sequence, and so is each of `point_positions`.
+- A search matches points just as an `Index` matches values, so the guarantees above hold of points.
+- Each start, last position and outlier's offset is that of the right point in your own sequence, and
+  so is each of `point_positions`.
 - No occurrence is returned twice, and those that tie are in order of sequence and start.
-- Nothing is refused but a NaN or an empty example, and a failure for a NaN holds the position of the
-  first in what you gave. A NaN in the example is always refused, and one in a sequence is unless you
-  allow missing values. No call panics or runs forever, so long as `point_positions` is given an
-  occurrence from its own index.
+- The same things are refused as above, except for a NaN in a sequence when you allow missing values.
+  A failure for a NaN says where the first one is in what you gave.
 - A strictly increasing transformation never changes the list that `find` returns.
 - Repeating a value in place doesn't change the points' values, which are all that a search compares.
   At turns with a reach of 0, nor does inserting a value that lies between its two neighbors.
-- Across gaps, `find` matches the same points as if you had filled the gaps in by hand, counting each
-  sequence's points from its first. It gives them the same modes and ranking, and blames the same ones.
+- Across gaps, `find` finds the same shapes as if you had filled the gaps in by hand, with the same
+  modes and ranking, and blames the same points. How their positions compare is only tested.
 - No result starts on a missing value, ends on one or blames one.
 
-These are proved for Int, in every mode, in outliers.stet.
+That an outlier is a value which another could replace is proved only for Int, in every mode, in
+outliers.stet.
 
-- If another Int at one position would make a stretch match, it matches with that position left out.
-- If it matches with a position left out, some number there would make it match. That may have to lie
-  between two integers, or outside Int's range.
+- If another Int at one position would make a stretch match, it counts as matching apart from that one.
+- If a stretch matches apart from one position, some number there would make it match. That number may
+  have to lie between two integers, or outside Int's range.
+
+The proofs don't cover these three mistakes by a caller.
+
+- **Giving `find` a `Mode` variable that holds `:intervals`** panics. Use the type `RelativeMode` to rule
+  it out. `RelativeMode.of(mode)` converts a mode that a user chose, and is none for `:intervals`.
+- **Giving `Pace.turns` a variable that holds a negative reach** panics.
+- **Giving `point_positions` an occurrence from another index** may panic, or return the wrong
+  positions without warning.
 
 ## What's only tested
 
@@ -266,13 +271,11 @@ These are proved for Int, in every mode, in outliers.stet.
 - That whole results differ only in their positions after a value is repeated or a leg is filled in.
   What's proved is that the points' values are the same.
 - Searches of other types: text, decimals, tuples, lists, records and ranged integers.
-  test/importer.sh also checks that a program which searches those can be released.
+  test/importer.sh also checks that a program can be released with one type of each of those kinds.
+  Not every type can: at a pace, `stet release` fails for `List<F64>`, `[F64; 2]`, `Frozen<Text>` and
+  `Frozen<List<Int>>`. That's a bug, which REVIEWS.md describes.
 
 Whole results are also compared with a slow model: on every short pattern, on generated and long
 ones, across each integer type's range, and on floats that are very close or very large. At each pace,
 they're compared on generated sequences and random walks, and so are the points of every short one,
 both with and without gaps.
-
-One thing is checked at run time: if you give `find` a variable of type `Mode`, your call panics when
-that holds `:intervals`. Use the type `RelativeMode` to rule it out. `RelativeMode.of(mode)` converts
-a mode that a user chose, and is none for `:intervals`.
