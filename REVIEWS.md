@@ -67,3 +67,59 @@ These are as README.md, NOTES.md or the types say, but could hurt a user.
 - Ten million values, as ramps, zigzags, sawteeth and long gaps, held and with reaches of 5 and the
   largest Int, and as five million short sequences. Each was indexed in under 1.5 s.
 - README.md's three programs and its advice on reaches, which are right, and the demo.
+
+## 2027-01-08, a second review, at e0972b6
+
+No new bug was found. The bug above is still there: its program still can't be released.
+
+### For the owner to decide
+
+Each of these follows the rules that were asked for, or breaks no promise, but could hurt a user. They
+are numbered on from those above.
+
+6. **A reach can report a dip as a peak.** The prices 10 20 21 22 15 23 24 25 14 26 27 rise, but for
+   two dips of one day. With a reach of 2 or 3, the points are 10, 15, 14 and 27. So the example 1 3 2
+   is found by order with its peak on day 4, which is lower than the days on both sides. The points
+   are as the rule defines them, but README.md's advice falls short here. It says that a dip of one
+   day which is made up on the next needs a reach of 2, and these need 4, since a dip's depth counts
+   too. It's rare in a random walk: 21 of 60,824 such results at a reach of 2.
+7. **With a reach, a stretch that's cut from the data seldom finds itself,** even if it's cut at peaks
+   and valleys as README.md advises, because an example keeps its wiggles. Of 200 excerpts of seven
+   points from a random walk, all found their source at a reach of 0, 14 at 2, and none at 5. README.md's
+   noisy chart doesn't find itself at 2. README.md does say to draw an example without noise.
+8. **A program that says `must not panic` can't be released with a `PacedIndex`,** though README.md
+   lists freedom from panics as proved. `stet release` says that `new` and `find` "may panic", at
+   pace.stet:58, with or without `--fresh`. The same program with `Index<Int>` is released, and
+   README.md's programs are released under `must only panic explicitly`.
+
+   ```stet
+   must not panic
+
+   import scope/updown { Pace, PacedIndex }
+
+   fn main() {
+     index = PacedIndex<Int>.new([[1, 2]], Pace.held())
+     Console.print("{index.find([1, 2], :order).size}")
+   }
+   ```
+9. **At a pace, one wrong value isn't always forgiven.** Held, 60 62 62 65 67 doesn't match the example
+   60 62 64 65 67 with an outlier, since the wrong note joins its neighbor. At turns, 2 5 3 0 4 6 1
+   doesn't match 2 5 3 7 4 6 1. An `Index` finds both, and blames the wrong value.
+10. **A caller's generic function can't call `find_with_intervals`.** The compiler asks for a trait
+    that the package doesn't export, so such a helper has to be written for each integer type.
+
+### What was tried
+
+- A library that wraps the package, built for JavaScript and for WebAssembly. Each agreed with a
+  separate model on 12,000 generated searches, in every mode and pace, with outliers and gaps. They
+  had Ints and u64s around 2^53 and their limits, both zeros, the smallest float, and text that sorts
+  differently in UTF-8 and UTF-16. Indexing and searching ten million floats took under 2 s in
+  WebAssembly, and 19 to 36 s in JavaScript.
+- Releases with both kinds of index for Bool, Char, Moment, a date, distinct types, and floats, text
+  and a record that have a `where`. Also an index in a constant, and `must terminate`. All worked.
+- `stet release` of the package itself, and `stet prove deps` in an importer. Each passed, in about
+  six and a half minutes.
+- 2,000 searches of one index from several threads, which agreed with the same searches in turn.
+- On ten million values, examples of up to ten million by order (2.2 s at most), searches that return
+  over nine million results (4.4 s), and text at turns (4 s). At turns, a search by directions matches
+  at every other point, and an example of 2,000 values took 5.6 s.
