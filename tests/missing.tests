@@ -43,6 +43,14 @@ test "a gap doesn't use up the reach" {
   expect index.point_positions(found[0]) == [0, 7, 11]
 }
 
+test "a dip after a gap isn't a peak" {
+  prices = [10.0, 20.0, 21.0, 22.0, nan, 15.0, 23.0, 24.0, 25.0, 14.0, 26.0, 27.0, nan]
+  index = index_of(prices, Pace.turns(reach: 2))
+  found = index.find([1.0, 2.0], :order)
+  expect extents(found) == [(0, 11)]
+  expect index.point_positions(found[0]) == [0, 11]
+}
+
 test "a sequence with no known value has no points, and nothing carries over into it" {
   sequences: List<List<F64>> = [[1.0, 2.0], [nan, nan], [3.0, nan, 3.0]]
   index = PacedIndex<F64>.new(sequences, each_pace(), allow_missing: true)

@@ -1,6 +1,6 @@
 // Worked examples of searches at a pace, which use the package as its callers do.
 
-import updown { Outlier, Pace, PacedIndex, PacedOccurrence, UnorderedValue }
+import updown { Outlier, Pace, PacedIndex, PacedOccurrence, Reach, UnorderedValue }
 
 fn index_of(values: [Int], pace: Pace) -> PacedIndex<Int> {
   PacedIndex<Int>.new([values.list()], pace)
@@ -91,6 +91,43 @@ test "equal points join when the wiggle between them is dropped" {
   expect extents(found) == [(1, 7)]
   expect index.point_positions(found[0]) == [1, 3, 7]
   expect extents(index.find([0], :order)) == [(1, 1), (3, 5), (7, 7)]
+}
+
+const two_dips: List<Int> = [10, 20, 21, 22, 15, 23, 24, 25, 14, 26, 27]
+
+// An example of one value is found at every point.
+fn points(values: [Int], reach: Reach) -> List<(Int, Int)> {
+  extents(index_of(values, Pace.turns(reach)).find([8], :order))
+}
+
+test "a dip isn't a peak, though the next dip is lower" {
+  index = index_of(two_dips, Pace.turns(each(2, 3)))
+  expect index.find([1, 3, 2], :order) == []
+
+  found = index.find([1, 2], :order)
+  expect extents(found) == [(0, 10)]
+  expect index.point_positions(found[0]) == [0, 10]
+}
+
+test "a reach of 0 or 1 keeps every dip" {
+  expect points(two_dips, each(0, 1)) == [(0, 0), (3, 3), (4, 4), (7, 7), (8, 8), (10, 10)]
+}
+
+test "of several highs or lows in a row, only the highest or lowest stays" {
+  expect points([40, 30, 29, 28, 35, 27, 26, 25, 36, 24, 23], 2) == [(0, 0), (10, 10)]
+  expect points([30, 25, 13, 20, 21, 22, 15, 23, 24, 25, 12, 26, 27], 2)
+    == [(0, 0), (10, 10), (12, 12)]
+}
+
+test "the first and last points stay, though a neighbor outdoes them" {
+  prices: List<Int> = [15, 20, 21, 22, 14, 23, 24]
+  expect points(prices, 2) == [(0, 0), (4, 4), (6, 6)]
+  expect points(prices.reversed(), 2) == [(0, 0), (2, 2), (6, 6)]
+}
+
+test "lows that tie for lowest all stay, and join" {
+  expect points([30, 25, 14, 20, 21, 22, 15, 23, 24, 25, 14, 26, 27], 2)
+    == [(0, 0), (2, 10), (12, 12)]
 }
 
 test "a reach counts held points, and stops at the end of its sequence" {
