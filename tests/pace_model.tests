@@ -215,3 +215,40 @@ test "an increasing transformation changes nothing" (values: List<Small>, exampl
   words = PacedIndex<Text>.new([values.map(v => "{v}")], pace)
   expect words.find(example.map(v => "x{v}"), mode, allow_outlier: true) == plain
 }
+
+// Whichever way the points are chosen, a peak has to be one in the caller's own data.
+fn expect_true_turns(values: List<Int>, reach: Reach) {
+  points = PacedIndex<Int>.new([values], Pace.turns(reach)).find([0], :order)
+  for at in 1..points.size - 1 {
+    PacedOccurrence { start, last, .. } = points[at]
+    before = values[..start + 1].chunks_by(value => value).map(run => run[0])
+    after = values[last..].chunks_by(value => value).map(run => run[0])
+    nearby = before[..before.size - 1].last_items(reach)
+      + values[start..last + 1]
+      + after[1..].first_items(reach)
+
+    is_peak = values[start] > values[points[at - 1].start]
+    expect values[start] == if is_peak { nearby.max() } else { nearby.min() }
+  }
+}
+
+test "nothing within its reach is above a peak or below a valley" (
+  values: List<Int>,
+  reach: Reach,
+) {
+  expect_true_turns(values, each(reach, 0, 1, 2, 3))
+}
+
+test "simulated charts of ten years have no false peak or valley" {
+  set_time_limit(120s)
+  reach = each(2, 3, 5, 10)
+  var rng = random.new(u64(reach)), price = 0
+  for _ in 0..20 {
+    chart = List.filled_by(2_520, _ => {
+      price += (rng.below(7) - 3) * if rng.below(10) == 0 { 5 } else { 1 }
+      price
+    })
+
+    expect_true_turns(chart, reach)
+  }
+}
