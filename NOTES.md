@@ -1,9 +1,7 @@
 # Notes
 
 ## Open questions about the spec
-- Should a result take in a gap at its edge? The ticket counts a missing value as a repeat "for
-  matching", and has no case of this. Rule 9 says that a position points at a value that matched, so
-  it doesn't: in NaN 1 2 NaN, the example 1 2 is found from 1 to 2. Filled in by hand, it's 0 to 3.
+None.
 
 ## Rules that must always hold
 1. Every occurrence is found, once, even if it overlaps another.
@@ -29,6 +27,8 @@
     it, or at the start of a sequence with the first.
 13. A program that doesn't allow missing values pays nothing for them, in time or changes to its
     code, and has every NaN refused.
+14. Apart from a sequence's first and last points, no point is a peak if something within its reach
+    is higher, or a valley if something is lower.
 
 ## Other rules
 - An exception is one wrong *value* in every mode, and not one wrong step. So among directions, the
@@ -46,8 +46,10 @@
 - A reach may be any Int from 0 up, and indexing takes no longer for a large one.
 - A reach can drop a sequence's first or last values too. The first and last points that turns keeps
   are those of the points that are left.
-- A point that's joined across a dropped wiggle covers the wiggle's positions, so only its first and
-  last positions are sure to hold its value.
+- A point that's joined across dropped ones covers their positions, so only its first and last
+  positions are sure to hold its value.
+- The first and last points that are left after the wiggles count in their row of highs or lows, so
+  they can outdo the others, though they're never dropped themselves.
 - Points are settled before matching. An outlier's replacement may equal its neighbor, or not be a
   turn, and it's still one point.
 - A point's first and last positions are those of known values, so no position in a result is that of

@@ -95,7 +95,7 @@ the head is on day 11, and the shoulders on 4 and 18
 | Pace | Its points |
 |-|-|
 | `Pace.held()`, for tunes | Each run of equal neighboring values is one point. |
-| `Pace.turns(reach: 0)`, for prices | It starts from the held points, and drops each that has both a higher and a lower one within the reach. It joins equal neighbors among those left, and keeps the first, the last, the peaks and the valleys. |
+| `Pace.turns(reach: 0)`, for prices | It starts from the held points, and drops each that has both a higher and a lower one within the reach. With a reach above 0, each one left is a high or a low. Of several highs in a row it keeps only the highest, and of lows the lowest, with any that tie, though the first and last points left always stay. Then it joins equal neighbors, and keeps the first, the last, the peaks and the valleys. |
 
 The example is reduced at the same pace, but always with a reach of 0, so draw it without noise. Its
 points are matched against consecutive points of one sequence, with the same modes, outliers, ranking
@@ -118,7 +118,8 @@ the 1, so a search by order doesn't find it. Cut an example at peaks and valleys
 ### Choosing a reach
 
 A reach is a length and not a height. It's counted in held points, on each side, so a flat spell
-counts once. A peak stays only if nothing within the reach is higher, and a valley if nothing is lower.
+counts once. Apart from a sequence's first and last points, a point is a peak only if nothing within
+the reach is higher, and a valley only if nothing is lower.
 
 - **Use 0 for clean data.** A reach of 1 gives the same points.
 - **Make it as long as a wiggle lasts,** from where the price turns back until it passes that level

@@ -4,7 +4,7 @@
 
 import ./pace { Pace, Point }
 import ./pace_rules {
-  are_inside, gaps, heights, joined, known, mid_legs, one_each, points_of, wiggles, without,
+  are_inside, gaps, heights, joined, known, mid_legs, noise, one_each, points_of, without,
 }
 import ./point_laws { none_is_dropped }
 import ./rules { is_ordered }
@@ -68,7 +68,7 @@ proof fn repeat_is_merged<T: Ordered>(values: [T], longer: [T], at: Int) {
 // An outline can be worked out from the merged known values alone, without any positions.
 pub proof fn outline_is_of_merged<T: Ordered>(values: [T], pace: Pace) {
   spec runs = merged(known_values(values))
-  spec calm = merged(without(runs, wiggles(runs, pace.reach)))
+  spec calm = merged(without(runs, noise(runs, pace.reach)))
   claim identical(outline(values, pace), if pace.keeps_only_turns { turns(calm) } else { runs })
 
   // Each stage does to the points what merging or dropping does to their values.
@@ -76,10 +76,10 @@ pub proof fn outline_is_of_merged<T: Ordered>(values: [T], pace: Pace) {
   dropping_drops_heights(values, one_each(values), gaps(values))
   joining_merges(values, known(values))
   held = joined(values, known(values))
-  is_wiggle = wiggles(heights(values, held), pace.reach)
-  dropping_drops_heights(values, held, is_wiggle)
-  joining_merges(values, without(held, is_wiggle))
-  left = joined(values, without(held, is_wiggle))
+  is_noise = noise(heights(values, held), pace.reach)
+  dropping_drops_heights(values, held, is_noise)
+  joining_merges(values, without(held, is_noise))
+  left = joined(values, without(held, is_noise))
   dropping_drops_heights(values, left, mid_legs(heights(values, left)))
 }
 
@@ -133,7 +133,7 @@ proof fn outline_is_turns<T: Ordered>(values: [T]) {
   claim identical(outline(values, Pace.turns(reach: 0)), turns(runs))
 
   outline_is_of_merged(values, Pace.turns(reach: 0))
-  none_is_dropped(runs, wiggles(runs, 0))
+  none_is_dropped(runs, noise(runs, 0))
   merging_twice(known_values(values))
 }
 

@@ -1,10 +1,11 @@
 // Reduces a sequence to points, so that a shape can be found however long its parts last.
 
 import ./direction { is_turn }
+import ./noise { find_noise }
 import ./pace_rules { are_inside, heights, joined, known, mid_legs, one_each, points_of, without }
 import ./point_laws { all_are_known, held_are_in_order }
 import ./rules { is_ordered }
-import ./wiggles { Reach, find_wiggles }
+import ./wiggles { Reach }
 
 // How to reduce a sequence.
 pub type Pace { pub readonly keeps_only_turns: Bool, pub readonly reach: Reach = 0 }
@@ -18,7 +19,8 @@ pub fn Pace.held() -> Pace {
 
 // For prices. Of the held points, it keeps the first, the last, the peaks and the valleys. But
 // first it drops each that has both a higher and a lower one within the reach, which is counted in
-// held points on either side, and joins the equal neighbors that this leaves.
+// held points on either side. Of any highs in a row that this leaves it keeps the highest, and of
+// lows the lowest, though the first and last always stay. Then it joins equal neighbors.
 pub fn Pace.turns(reach: Reach = 0) -> Pace {
   claim result.keeps_only_turns and result.reach == reach
 
@@ -46,9 +48,9 @@ pub fn reduce<T: Ordered + Copy>(
   held = join_equal(values, find_known(values, allow_missing))
   if not pace.keeps_only_turns { return held }
 
-  // No held point is a NaN, as find_wiggles needs.
+  // No held point is a NaN, as find_noise needs.
   proof held_are_in_order(values)
-  left = join_equal(values, drop(held, find_wiggles(values_at(values, held), pace.reach)))
+  left = join_equal(values, drop(held, find_noise(values_at(values, held), pace.reach)))
   drop(left, find_mid_legs(values_at(values, left)))
 }
 

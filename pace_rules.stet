@@ -2,13 +2,14 @@
 // which are never compiled.
 
 import ./pace { Pace, Point }
+import ./wiggles { Standing }
 
 pub spec fn points_of<T: Exact + Ordered>(values: [T], pace: Pace) -> [Point] {
   claim are_inside(result, values)
 
   held = joined(values, known(values))
   if not pace.keeps_only_turns { return held }
-  left = joined(values, without(held, wiggles(heights(values, held), pace.reach)))
+  left = joined(values, without(held, noise(heights(values, held), pace.reach)))
   without(left, mid_legs(heights(values, left)))
 }
 
@@ -58,15 +59,48 @@ pub spec fn without<T: Exact>(items: [T], is_dropped: [Bool]) -> [T] {
   if is_dropped[end] { before } else { before + [items[end]] }
 }
 
-pub spec fn wiggles<T: Exact + Ordered>(values: [T], reach: Int) -> [Bool] {
-  range_list(0, values.size).map(at => is_wiggle(values, at, reach))
+// The wiggles, and what's outdone. With a reach of 0, there's neither.
+pub spec fn noise<T: Exact + Ordered>(values: [T], reach: Int) -> [Bool] {
+  kinds = standings(values, reach)
+  range_list(0, values.size)
+    .map(at => kinds[at] is :wiggle or (reach > 0 and is_outdone(values, kinds, at)))
 }
 
-// There's both a higher and a lower value within the reach.
-spec fn is_wiggle<T: Exact + Ordered>(values: [T], at: Int, reach: Int) -> Bool {
-  0 <= at < values.size
-    and (any i in 0..values.size { (i - at).abs() <= reach and values[i] > values[at] })
-    and any i in 0..values.size { (i - at).abs() <= reach and values[i] < values[at] }
+// Some rival outdoes it, and it isn't the first or the last of those that aren't wiggles.
+pub spec fn is_outdone<T: Exact + Ordered>(values: [T], kinds: [Standing], at: Int) -> Bool {
+  0 <= at < values.size == kinds.size
+    and (any rival in 0..values.size { is_outdone_by(values, kinds, at, rival) })
+    and (any i in 0..at { kinds[i] is not :wiggle })
+    and any i in at + 1..values.size { kinds[i] is not :wiggle }
+}
+
+// Both are highs with no low between them, and the rival is higher. Or the same goes for lows.
+pub spec fn is_outdone_by<T: Exact + Ordered>(
+  values: [T],
+  kinds: [Standing],
+  at: Int,
+  rival: Int,
+) -> Bool {
+  require 0 <= at < values.size, 0 <= rival < values.size, kinds.size == values.size
+
+  kinds[rival] == kinds[at]
+    and (every i in min(at, rival)..max(at, rival) { kinds[i] is :wiggle or kinds[i] == kinds[at] })
+    and match kinds[at] {
+      :high => values[at] < values[rival]
+      :low => values[rival] < values[at]
+      :wiggle => false
+    }
+}
+
+pub spec fn standings<T: Exact + Ordered>(values: [T], reach: Int) -> [Standing] {
+  range_list(0, values.size).map(at => standing_of(values, at, reach))
+}
+
+spec fn standing_of<T: Exact + Ordered>(values: [T], at: Int, reach: Int) -> Standing {
+  if not 0 <= at < values.size { return :wiggle }
+  has_higher = any i in 0..values.size { (i - at).abs() <= reach and values[at] < values[i] }
+  has_lower = any i in 0..values.size { (i - at).abs() <= reach and values[i] < values[at] }
+  if not has_higher { :high } else if not has_lower { :low } else { :wiggle }
 }
 
 pub spec fn mid_legs<T: Exact + Ordered>(values: [T]) -> [Bool] {

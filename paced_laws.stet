@@ -5,7 +5,7 @@
 import ./laws { is_transformed, transforming_changes_nothing }
 import ./pace { Pace, Point, for_examples }
 import ./pace_rules {
-  are_inside, gaps, heights, joined, known, mid_legs, one_each, points_of, wiggles, without,
+  are_inside, gaps, heights, joined, known, mid_legs, noise, one_each, points_of, without,
 }
 import ./point_laws { all_are_known, points_are_in_order }
 import ./rules { is_ordered }
@@ -108,7 +108,7 @@ proof fn transforming_keeps_points<T: Ordered, U: Ordered>(before: [T], after: [
   transforming_keeps_joins(before, after, known(before))
   held = joined(before, known(before))
   transforming_keeps_drops(heights(before, held), heights(after, held), pace.reach)
-  kept = without(held, wiggles(heights(before, held), pace.reach))
+  kept = without(held, noise(heights(before, held), pace.reach))
   transforming_keeps_joins(before, after, kept)
   left = joined(before, kept)
   transforming_keeps_drops(heights(before, left), heights(after, left), pace.reach)
@@ -129,5 +129,5 @@ proof fn transforming_keeps_joins<T: Ordered, U: Ordered>(
 
 proof fn transforming_keeps_drops<T: Ordered, U: Ordered>(before: [T], after: [U], reach: Int) {
   require is_transformed_where_known(before, after)
-  claim wiggles(before, reach) == wiggles(after, reach) and mid_legs(before) == mid_legs(after)
+  claim noise(before, reach) == noise(after, reach) and mid_legs(before) == mid_legs(after)
 }

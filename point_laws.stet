@@ -3,7 +3,7 @@
 
 import ./pace { Pace, Point }
 import ./pace_rules {
-  are_inside, gaps, heights, joined, known, mid_legs, one_each, points_of, wiggles, without,
+  are_inside, gaps, heights, joined, known, mid_legs, noise, one_each, points_of, without,
 }
 import ./rules { is_ordered }
 
@@ -28,10 +28,10 @@ pub proof fn points_are_in_order<T: Ordered>(values: [T], pace: Pace) {
   // Each stage keeps the order.
   held_are_in_order(values)
   held = joined(values, known(values))
-  is_wiggle = wiggles(heights(values, held), pace.reach)
-  dropping_keeps_order(values, held, is_wiggle)
-  joining_keeps_order(values, without(held, is_wiggle))
-  left = joined(values, without(held, is_wiggle))
+  is_noise = noise(heights(values, held), pace.reach)
+  dropping_keeps_order(values, held, is_noise)
+  joining_keeps_order(values, without(held, is_noise))
+  left = joined(values, without(held, is_noise))
   dropping_keeps_order(values, left, mid_legs(heights(values, left)))
 }
 

@@ -1,21 +1,31 @@
-// Finds the values that have both a higher and a lower one nearby, in a time that doesn't depend on
-// how far nearby reaches.
+// Tells the wiggles from the highs and the lows, in a time that doesn't depend on the reach.
 
 import ./direction { Direction, direction }
-import ./pace_rules { wiggles }
+import ./pace_rules { standings }
 import ./rules { is_ordered }
 
 // How far to look on each side of a value.
 pub type Reach = Int where it >= 0
 
-// Says of each value whether there's both a higher and a lower one within the reach.
-pub fn find_wiggles<T: Ordered + Copy>(values: [T], reach: Reach) -> List<Bool> {
+// How a value compares with those within its reach.
+pub type Standing =
+  | high    // None is higher.
+  | low     // One is higher, and none is lower.
+  | wiggle  // There's both a higher and a lower one.
+
+pub fn find_standings<T: Ordered + Copy>(values: [T], reach: Reach) -> List<Standing> {
   claim result.size == values.size
-  claim if is_ordered(values) { result == wiggles(values, reach) }
+  claim if is_ordered(values) { result == standings(values, reach) }
 
   has_higher = look_both_ways(values, :up, reach)
   has_lower = look_both_ways(values, :down, reach)
-  List.filled_by(values.size, at => has_higher[at] and has_lower[at])
+  List.filled_by(values.size, at => standing(has_higher[at], has_lower[at]))
+}
+
+table standing(has_higher: Bool, has_lower: Bool) -> Standing {
+  false | _     => :high
+  true  | false => :low
+  true  | true  => :wiggle
 }
 
 // Says of each value whether one within the reach lies in the given direction from it.

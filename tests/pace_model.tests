@@ -22,11 +22,28 @@ fn join(points: [Point]) -> List<Point> {
     .map(run => Point { ..run[0], last: run[run.size - 1].last })
 }
 
+// A point that isn't a wiggle, and so is a high or else a low.
+data Extreme { point: Point, is_high: Bool }
+
+fn best_of_each_row(left: [Extreme]) -> List<Point> {
+  var kept = List<Point>()
+  for row in left.chunks_by(each => each.is_high) {
+    values = row.map(each => each.point.value)
+    best = if row[0].is_high { values.max() } else { values.min() }
+    for each in row {
+      is_at_an_end = each == left[0] or each == left[left.size - 1]
+      if is_at_an_end or each.point.value == best { kept.push(each.point) }
+    }
+  }
+
+  kept
+}
+
 fn reduce(values: [Int], pace: ModelPace) -> List<Point> {
   held = join(List.filled_by(values.size, at => Point { value: values[at], first: at, last: at }))
   :turns(reach) = pace else return held
 
-  var left = List<Point>()
+  var left = List<Extreme>()
   for at, point in held {
     var has_higher = false, has_lower = false
     for other_at, other in held {
@@ -35,10 +52,10 @@ fn reduce(values: [Int], pace: ModelPace) -> List<Point> {
       if other.value < point.value { has_lower = true }
     }
 
-    if not (has_higher and has_lower) { left.push(point) }
+    if not (has_higher and has_lower) { left.push(Extreme { point, is_high: not has_higher }) }
   }
 
-  joined = join(left)
+  joined = join(if reach > 0 { best_of_each_row(left) } else { left.map(each => each.point) })
   var turns = List<Point>()
   for at, point in joined {
     neighbors = [joined.get(at - 1), joined.get(at + 1)].filter_map(other => other?.value)
