@@ -2,7 +2,7 @@
 
 import updown { Outlier, Pace, PacedIndex, PacedOccurrence, Reach, UnorderedValue }
 
-fn index_of(values: [Int], pace: Pace) -> PacedIndex<Int> {
+pub fn index_of(values: [Int], pace: Pace) -> PacedIndex<Int> {
   PacedIndex<Int>.new([values.list()], pace)
 }
 
@@ -68,13 +68,13 @@ test "a reach says how long a wiggle to ignore" {
   expect index.point_positions(found[0]) == [0, 4, 8]
 }
 
-test "README.md's noisy chart is found with a reach of 2 to 4" {
-  prices: List<Int> = [
-    20, 30, 28, 40, 50, 44, 37, 30, 45, 43, 58, 70, 60, 62, 50, 40, 47, 54, 60, 45, 47, 25, 10,
-  ]
+pub const noisy_chart: List<Int> = [
+  20, 30, 28, 40, 50, 44, 37, 30, 45, 43, 58, 70, 60, 62, 50, 40, 47, 54, 60, 45, 47, 25, 10,
+]
 
+test "README.md's noisy chart is found with a reach of 2 to 4" {
   reach = each(0..=8)
-  index = index_of(prices, Pace.turns(reach))
+  index = index_of(noisy_chart, Pace.turns(reach))
   marks = index.find([2, 5, 3, 7, 4, 6, 1], :order).map(found => index.point_positions(found))
   if 2 <= reach <= 4 { expect marks == [[0, 4, 7, 11, 15, 18, 22]] } else { expect marks == [] }
 }
