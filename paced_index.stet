@@ -15,6 +15,7 @@ pub data PacedOccurrence {
   sequence: Size,
   start: Size,  // The first position of its first point.
   last: Size,   // The last position of its last point.
+  pace: Pace,   // That of the index which found it.
   mode: Mode,
   outlier: Outlier? = none,  // Its offsets lead from start to the blamed points' first positions.
 }
@@ -118,6 +119,9 @@ pub fn PacedIndex.point_positions(self, found: PacedOccurrence) -> List<Size> {
   spec points = points_of(@sequences[found.sequence], @pace)
   claim are_firsts_between(result, points, found.start, found.last)
 
+  // It never answers for a result that this index couldn't have found.
+  claim found.pace == @pace and are_ends(points, found.start, found.last)
+
   firsts_between(@points[found.sequence], found.start, found.last)
 }
 
@@ -166,7 +170,7 @@ fn PacedIndex.locate(self, found: Occurrence, size: Size) -> PacedOccurrence {
   })
 
   last = points[size - 1].last
-  PacedOccurrence { sequence: found.sequence, start, last, mode: found.mode, outlier }
+  PacedOccurrence { sequence: found.sequence, start, last, pace: @pace, mode: found.mode, outlier }
 }
 
 // The claims above use these definitions, which are never compiled.
@@ -201,6 +205,7 @@ spec fn PacedIndex.stands_for(
   points = points_of(@sequences[in_points.sequence], @pace)
   from = in_points.start
   found.sequence == in_points.sequence
+    and found.pace == @pace
     and found.mode == in_points.mode
     and found.start == points[from].first
     and found.last == points[from + size - 1].last
@@ -212,6 +217,13 @@ spec fn PacedIndex.stands_for(
 spec fn leads_to(offset: Size?, points: [Point], from: Size, blamed: Size?) -> Bool {
   count = blamed else return offset is none
   offset is some(distance) and points[from].first + distance == points[from + count].first
+}
+
+// Some consecutive points go from start to last.
+spec fn are_ends(points: [Point], start: Size, last: Size) -> Bool {
+  any i in 0..points.size {
+    points[i].first == start and any j in i..points.size { points[j].last == last }
+  }
 }
 
 // If some consecutive points go from start to last, these are their first positions.

@@ -87,6 +87,7 @@ pub fn paced_model(
       sequence: found.sequence,
       start: matched[0].first,
       last: matched[shape.size - 1].last,
+      pace: pace.real(),
       mode: found.mode,
       outlier: found.outlier.map(blamed => Outlier {
         offset: offsets[blamed.offset],
