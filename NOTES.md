@@ -29,6 +29,8 @@ None.
     code, and has every NaN refused.
 14. Apart from a sequence's first and last points, no point is a peak if something within its reach
     is higher, or a valley if something is lower.
+15. `point_positions` refuses an occurrence that its index couldn't have found, by a failure and never
+    by a panic. It accepts every one that the index did find.
 
 ## Other rules
 - An exception is one wrong *value* in every mode, and not one wrong step. So among directions, the

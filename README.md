@@ -105,11 +105,21 @@ and failures as above. An outlier is one point, so a wrong note counts once howe
 |-|-|
 | `PacedIndex<T>.new(sequences, pace, allow_missing: false)` | Indexes the sequences' points. `index.sequences` reads back as it was given. It takes the same types as `Index`, though generic code has to ask for `T: Ordered + Owned + Copy`. |
 | `index.find(…)`, `index.find_with_intervals(…)` | Take the same arguments as above, and return a `PacedOccurrence` for each match. |
-| `index.point_positions(found)` | Returns the first position of each point of an occurrence from this index. |
+| `index.point_positions(found)` | Returns the first position of each point of an occurrence. It fails if this index couldn't have found it. |
 
 Every position is in your own sequence. A `PacedOccurrence` has an `Occurrence`'s fields, where `start`
-is its first point's first position, and also `last`, which is its last point's last position. An
-outlier's offsets count from `start` to the blamed point's first position.
+is its first point's first position. It also has `last`, which is its last point's last position, and
+the `pace` that it was found at. An outlier's offsets count from `start` to the blamed point's first
+position.
+
+`point_positions` fails with a `ForeignOccurrence` in these cases, and accepts any other. So **a result
+from other data which happens to fit can't be told apart,** and gets this index's positions.
+
+| Failure | The occurrence |
+|-|-|
+| `:other_pace` | was found at another pace or reach |
+| `:missing_sequence` | is in a sequence that this index lacks |
+| `:other_points` | doesn't run from the first position of one of that sequence's points to the last position of the same or a later one |
 
 **At turns, a leg is taken whole,** from one turn to the next. So an excerpt that's cut in mid-leg may
 not match its source. The excerpt 5 9 3 ends lower than it starts, but in 1 5 9 3 that leg starts at
@@ -210,7 +220,7 @@ directions or order. rules.stet defines a match, and proved.stet names the types
 - No occurrence is ranked before a stricter one, and those that tie are in order of sequence and
   start.
 - Nothing is refused but a NaN or an empty example. A failure for a NaN says where the first one is.
-- No call runs forever, and none panics unless you make one of the three mistakes listed below.
+- No call runs forever, and none panics unless you make one of the two mistakes listed below.
 - A search compares a stretch with the example only if their first 16 steps go the same way. If an
   outlier is allowed, one of those steps or two adjacent ones may differ.
 
@@ -235,6 +245,8 @@ outline_laws.stet and gap_laws.stet.
 - A search matches points just as an `Index` matches values, so the guarantees above hold of points.
 - Each start, last position and outlier's offset is that of the right point in your own sequence, and
   so is each of `point_positions`.
+- `point_positions` refuses just the occurrences that are listed above, for a reason that's true, and
+  never one that the same index found.
 - No occurrence is returned twice, and those that tie are in order of sequence and start.
 - The same things are refused as above, except for a NaN in a sequence when you allow missing values.
   A failure for a NaN says where the first one is in what you gave.
@@ -252,13 +264,11 @@ outliers.stet.
 - If a stretch matches apart from one position, some number there would make it match. That number may
   have to lie between two integers, or outside Int's range.
 
-The proofs don't cover these three mistakes by a caller.
+The proofs don't cover these two mistakes by a caller.
 
 - **Giving `find` a `Mode` variable that holds `:intervals`** panics. Use the type `RelativeMode` to rule
   it out. `RelativeMode.of(mode)` converts a mode that a user chose, and is none for `:intervals`.
 - **Giving `Pace.turns` a variable that holds a negative reach** panics.
-- **Giving `point_positions` an occurrence from another index** may panic, or return the wrong
-  positions without warning.
 
 ## What's only tested
 

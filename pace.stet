@@ -7,7 +7,8 @@ import ./point_laws { all_are_known, held_are_in_order }
 import ./rules { is_ordered }
 import ./wiggles { Reach }
 
-// How to reduce a sequence. It's plain data, so that a result which holds one can be printed or saved.
+// How to reduce a sequence. It's plain data, so that a result which holds one can be printed or
+// saved.
 pub data Pace { keeps_only_turns: Bool, reach: Reach = 0 } where keeps_only_turns or reach == 0
 
 // For tunes. Each run of equal neighboring values is one point.

@@ -20,6 +20,19 @@ pub data PacedOccurrence {
   outlier: Outlier? = none,  // Its offsets lead from start to the blamed points' first positions.
 }
 
+// Why an index couldn't have found an occurrence.
+pub type ForeignOccurrence = other_pace | missing_sequence | other_points
+
+ForeignOccurrence is Shown {
+  fn text(self) -> Text {
+    match self {
+      :other_pace => "the occurrence was found at another pace or reach"
+      :missing_sequence => "the index lacks the occurrence's sequence"
+      :other_points => "the occurrence doesn't run from one of the index's points to another"
+    }
+  }
+}
+
 // Holds some sequences, ready for any number of searches at one pace.
 pub type PacedIndex<T: Ordered + Owned + Copy> {
   pub readonly sequences: List<List<T>>,
@@ -112,24 +125,37 @@ pub fn PacedIndex.find_with_intervals<T: Ordered + Owned + Copy + Integer>(
   @locate_all(@reduced.find_with_intervals(shape, mode, allow_outlier), shape.size)
 }
 
-// Returns the first position of each point of an occurrence that was found in this index.
-pub fn PacedIndex.point_positions(self, found: PacedOccurrence) -> List<Size> {
-  require found.sequence < @sequences.size, found.start <= found.last
-
+// Returns the first position of each point of an occurrence. It fails for one that this index
+// couldn't have found, but can't tell if one was found in other data and happens to fit.
+pub fn PacedIndex.point_positions(self, found: PacedOccurrence) -> List<Size>
+    fails ForeignOccurrence {
   spec points = points_of(@sequences[found.sequence], @pace)
-  claim are_firsts_between(result, points, found.start, found.last)
+  spec has_sequence = found.sequence < @sequences.size
+  claim succeeds
+    == (found.pace == @pace and has_sequence and are_ends(points, found.start, found.last))
+  claim if succeeds { are_firsts_between(result, points, found.start, found.last) }
+  claim if fails problem {
+    match problem {
+      :other_pace => found.pace != @pace
+      :missing_sequence => not has_sequence
+      :other_points => has_sequence and not are_ends(points, found.start, found.last)
+    }
+  }
 
-  // It never answers for a result that this index couldn't have found.
-  claim found.pace == @pace and are_ends(points, found.start, found.last)
-
-  firsts_between(@points[found.sequence], found.start, found.last)
+  if found.pace != @pace { fail :other_pace }
+  if found.sequence >= @sequences.size { fail :missing_sequence }
+  firsts_between(@points[found.sequence], found.start, found.last) else fail :other_points
 }
 
-fn firsts_between(points: [Point], start: Size, last: Size) -> List<Size> {
-  claim if are_apart(points) { are_firsts_between(result, points, start, last) }
+fn firsts_between(points: [Point], start: Size, last: Size) -> List<Size>? {
+  claim if are_apart(points) { (result is not none) == are_ends(points, start, last) }
+  claim if are_apart(points) and result is some(positions) {
+    are_firsts_between(positions, points, start, last)
+  }
 
   from = points.partition_point(point => point.first < start)
   to = points.partition_point(point => point.first <= last)
+  if from >= to or points[from].first != start or points[to - 1].last != last { return none }
   points[from..to].map(point => point.first)
 }
 

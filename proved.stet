@@ -10,7 +10,7 @@ import ./laws {
 }
 import ./outline_laws { filling_keeps_outline, repeating_keeps_outline }
 import ./paced_laws { held_points_are_runs, transforming_keeps_results }
-import ./updown { Index, Mode, Pace, PacedIndex, RelativeMode }
+import ./updown { Index, Mode, Pace, PacedIndex, PacedOccurrence, RelativeMode }
 
 // Stands for any search that a caller could make.
 pub data Search<T: Owned> {
@@ -20,6 +20,7 @@ pub data Search<T: Owned> {
   allow_outlier: Bool,
   pace: Pace,
   allow_missing: Bool,
+  occurrence: PacedOccurrence,  // It may be from any index, or made up.
 }
 
 pub fn search_f32(search: Search<F32>) { by_order(search) }
@@ -39,12 +40,17 @@ fn by_order<T: Ordered + Owned + Copy>(search: Search<T>) {
   claim never panics
   claim terminates
 
-  Search { sequences, example, mode, allow_outlier, pace, allow_missing } = search
+  Search { sequences, example, mode, allow_outlier, pace, allow_missing, .. } = search
   if mode is :intervals { return }
 
   // This comes first, or a sequence with a missing value would be refused before it got here.
   paced = PacedIndex<T>.new(sequences, pace, allow_missing)
-  for found in paced.find(example, mode, allow_outlier) { _ = paced.point_positions(found) }
+  _ = paced.point_positions(search.occurrence) catch _ {}
+
+  // An index never refuses a result of its own.
+  for found in paced.find(example, mode, allow_outlier) {
+    _ = paced.point_positions(found) catch _ { never }
+  }
 
   index = Index<T>.new(sequences)
   _ = index.find(example, mode, allow_outlier)
@@ -69,12 +75,12 @@ fn in_every_mode<T: Ordered + Owned + Copy + Integer>(search: Search<T>) {
 
   by_order(search)
 
-  Search { sequences, example, mode, allow_outlier, pace, allow_missing } = search
+  Search { sequences, example, mode, allow_outlier, pace, allow_missing, .. } = search
   index = Index<T>.new(sequences)
   _ = index.find_with_intervals(example, mode, allow_outlier)
   paced = PacedIndex<T>.new(sequences, pace, allow_missing)
   for found in paced.find_with_intervals(example, mode, allow_outlier) {
-    _ = paced.point_positions(found)
+    _ = paced.point_positions(found) catch _ { never }
   }
 
   // Citing a law has it proved for T, and for any arguments.

@@ -13,7 +13,8 @@ test "a note is held across a gap, and its sequence reads back as it was given" 
   sung: List<F64> = [60.0, nan, 62.0, nan, nan, 62.0, 64.0]
   index = index_of(sung, Pace.held())
   found = index.find([1.0, 2.0, 3.0], :order)
-  expect found == [PacedOccurrence { sequence: 0, start: 0, last: 6, pace: Pace.held(), mode: :order }]
+  expect found
+    == [PacedOccurrence { sequence: 0, start: 0, last: 6, pace: Pace.held(), mode: :order }]
   expect index.point_positions(found[0]) == [0, 2, 6]
   expect index.sequences[0].map(value => value.bits()) == sung.map(value => value.bits())
 }
@@ -30,8 +31,9 @@ test "a gap doesn't use up the outlier" {
   index = index_of([1.0, nan, 2.0, nan, 9.0, 4.0, 5.0], Pace.held())
   rising = [1.0, 2.0, 3.0, 4.0, 5.0]
   outlier = Outlier { offset: 4 }
-  expect index.find(rising, :order, allow_outlier: true)
-    == [PacedOccurrence { sequence: 0, start: 0, last: 6, pace: Pace.held(), mode: :order, outlier }]
+  expect index.find(rising, :order, allow_outlier: true) == [
+    PacedOccurrence { sequence: 0, start: 0, last: 6, pace: Pace.held(), mode: :order, outlier },
+  ]
   expect index.find(rising, :order) == []
 }
 
@@ -84,8 +86,9 @@ test "a result starts and ends on known values" {
 test "a wrong first note is blamed, and not the gap before it" {
   index = index_of([nan, nan, 9.0, 2.0, 3.0, 4.0], Pace.held())
   outlier = Outlier { offset: 0 }
-  expect index.find([1.0, 2.0, 3.0, 4.0], :order, allow_outlier: true)
-    == [PacedOccurrence { sequence: 0, start: 2, last: 5, pace: Pace.held(), mode: :order, outlier }]
+  expect index.find([1.0, 2.0, 3.0, 4.0], :order, allow_outlier: true) == [
+    PacedOccurrence { sequence: 0, start: 2, last: 5, pace: Pace.held(), mode: :order, outlier },
+  ]
 }
 
 fn rises_across<T: Ordered + Owned + Copy>(low: T, gap: T, high: T) -> List<(Int, Int)> {

@@ -16,7 +16,8 @@ test "a tune is found however long its notes are held" {
   sung: List<Int> = [55, 67, 67, 69, 71, 71, 71, 60]
   index = index_of(sung, Pace.held())
   found = index.find_with_intervals([60, 62, 62, 64])
-  expect found == [PacedOccurrence { sequence: 0, start: 1, last: 6, pace: Pace.held(), mode: :intervals }]
+  expect found
+    == [PacedOccurrence { sequence: 0, start: 1, last: 6, pace: Pace.held(), mode: :intervals }]
   expect index.point_positions(found[0]) == [1, 3, 4]
   expect index.sequences == [sung]
 }
@@ -31,16 +32,25 @@ test "a wrong note counts once, however long it's held" {
   index = index_of([60, 60, 62, 62, 62, 63, 63, 65, 67], Pace.held())
   tune: List<Int> = [50, 52, 54, 55, 57]
   outlier = Outlier { offset: 5 }
-  expect index.find_with_intervals(tune, allow_outlier: true)
-    == [PacedOccurrence { sequence: 0, start: 0, last: 8, pace: Pace.held(), mode: :intervals, outlier }]
+  expect index.find_with_intervals(tune, allow_outlier: true) == [
+    PacedOccurrence {
+      sequence: 0,
+      start: 0,
+      last: 8,
+      pace: Pace.held(),
+      mode: :intervals,
+      outlier,
+    },
+  ]
   expect index.find_with_intervals(tune) == []
 }
 
 test "both offsets of an outlier count positions from the result's start" {
   index = index_of([9, 9, 1, 1, 3, 3, 3, 2, 2, 4, 4], Pace.held())
   outlier = Outlier { offset: 2, other_offset: 5 }
-  expect index.find([1, 2, 3, 4], :order, allow_outlier: true)
-    == [PacedOccurrence { sequence: 0, start: 2, last: 10, pace: Pace.held(), mode: :order, outlier }]
+  expect index.find([1, 2, 3, 4], :order, allow_outlier: true) == [
+    PacedOccurrence { sequence: 0, start: 2, last: 10, pace: Pace.held(), mode: :order, outlier },
+  ]
 }
 
 test "a head and shoulders is found however long its legs are" {
