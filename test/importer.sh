@@ -2,16 +2,8 @@
 # Releases and runs a program that searches types which the package isn't proved for. An importer's
 # release proves each `proved require` again for its own types, so a change can break it while the
 # package's own proofs still pass.
-set -eu
+. test/common/new_importer.sh
 
-package=$PWD
-folder=$(mktemp -d)
-trap 'rm -rf "$folder"' EXIT
-cd "$folder"
-
-stet new importer tool empty
-cd importer
-stet add "$package" scope/updown
 cat > src/main.stet <<'END'
 import scope/updown { Index, Pace, PacedIndex }
 
