@@ -45,7 +45,14 @@ demo/main.stet is a longer example. Build it with `stet build demo/main.stet -o 
 A search fails if the example is empty or holds a NaN. Positions count from 0.
 
 `find_with_intervals` takes Int, i8 to i32, u8 to u64 and their ranges, such as
-`u8 where it <= 127`. Convert a distinct type first, and for a Decimal use its `units`.
+`u8 where it <= 127`. Convert a distinct type first, and for a Decimal use its `units`. A generic function
+imports the trait `Integer` and asks for `T: Integer`, with or without a pace. You can't add a type to it.
+
+```stet
+fn count_transpositions<T: Integer>(index: Index<T>, example: [T]) -> Size {
+  index.find_with_intervals(example).size
+}
+```
 
 | Mode | A stretch matches if | For the example 1 3 2 |
 |-|-|-|

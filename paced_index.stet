@@ -101,7 +101,7 @@ pub fn PacedIndex.find(
 }
 
 // Like Index.find_with_intervals, in the same way.
-pub fn PacedIndex.find_with_intervals<T: Ordered + Owned + Copy + Integer>(
+pub fn PacedIndex.find_with_intervals<T: Integer>(
   self,
   example: [T],
   mode: Mode = :intervals,

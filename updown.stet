@@ -10,7 +10,7 @@ import ./guarantees {
   accepts_integers, accepts_relative, all_are_right, is_first_unordered_in, is_ranked, is_strictest,
   is_wrong_with, none_is_missed, none_is_repeated,
 }
-import ./integer { Integer }
+import ./integer
 import ./matching { Fit, Pattern }
 import ./pace { Point, for_examples, reduce, values_at }
 import ./pace_rules { heights, points_of }
@@ -26,6 +26,10 @@ pub type Mode =
 
 // The modes that only compare values, and so suit any ordered type.
 pub type RelativeMode = Mode where it is not :intervals
+
+// The types that have intervals: Int, i8 to i32, u8 to u64 and their ranges. A generic function
+// asks for it in order to call find_with_intervals. No other type can be added.
+pub trait Integer = integer.Integer
 
 // The stretch that begins at sequences[sequence][start], and is as long as the example.
 pub data Occurrence {
@@ -125,7 +129,7 @@ pub fn Index.find(
 
 // Like find, but for integers. A stretch with the example's exact intervals ranks above those that
 // only have its order, which are returned too if a looser mode is given.
-pub fn Index.find_with_intervals<T: Ordered + Owned + Integer>(
+pub fn Index.find_with_intervals<T: Integer>(
   self,
   example: [T],
   mode: Mode = :intervals,
