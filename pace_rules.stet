@@ -84,12 +84,20 @@ pub spec fn is_outdone_by<T: Exact + Ordered>(
   require 0 <= at < values.size, 0 <= rival < values.size, kinds.size == values.size
 
   kinds[rival] == kinds[at]
-    and (every i in min(at, rival)..max(at, rival) { kinds[i] is :wiggle or kinds[i] == kinds[at] })
-    and match kinds[at] {
-      :high => values[at] < values[rival]
-      :low => values[rival] < values[at]
-      :wiggle => false
-    }
+    and is_a_row(kinds, min(at, rival), max(at, rival) + 1, kinds[at])
+    and is_beyond(values[rival], values[at], kinds[at])
+}
+
+// Apart from wiggles, there's just the one kind in this range.
+pub spec fn is_a_row(kinds: [Standing], from: Int, to: Int, kind: Standing) -> Bool {
+  require 0 <= from, to <= kinds.size
+
+  every i in from..to { kinds[i] is :wiggle or kinds[i] == kind }
+}
+
+// The rival is higher than a high, or lower than a low.
+pub spec fn is_beyond<T: Exact + Ordered>(rival: T, value: T, kind: Standing) -> Bool {
+  (kind is :high and value < rival) or (kind is :low and rival < value)
 }
 
 pub spec fn standings<T: Exact + Ordered>(values: [T], reach: Int) -> [Standing] {

@@ -5,7 +5,8 @@
 import ./laws { is_transformed, transforming_changes_nothing }
 import ./pace { Pace, Point, for_examples }
 import ./pace_rules {
-  are_inside, gaps, heights, joined, known, mid_legs, noise, one_each, points_of, without,
+  are_inside, gaps, heights, is_outdone_by, joined, known, mid_legs, noise, one_each, points_of,
+  standings, without,
 }
 import ./point_laws { all_are_known, points_are_in_order }
 import ./rules { is_ordered }
@@ -130,4 +131,13 @@ proof fn transforming_keeps_joins<T: Ordered, U: Ordered>(
 proof fn transforming_keeps_drops<T: Ordered, U: Ordered>(before: [T], after: [U], reach: Int) {
   require is_transformed_where_known(before, after)
   claim noise(before, reach) == noise(after, reach) and mid_legs(before) == mid_legs(after)
+
+  // The same values are highs, lows and wiggles, and so the same ones are outdone.
+  kinds = standings(before, reach)
+  prove standings(after, reach) == kinds
+  prove every at in 0..before.size {
+    every rival in 0..before.size {
+      is_outdone_by(before, kinds, at, rival) == is_outdone_by(after, kinds, at, rival)
+    }
+  }
 }
