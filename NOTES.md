@@ -31,6 +31,7 @@ None.
     is higher, or a valley if something is lower.
 15. `point_positions` refuses an occurrence that its index couldn't have found, by a failure and never
     by a panic. It accepts every one that the index did find.
+16. A program that says `must not panic` can be released, for integers and floats, at any pace or none.
 
 ## Other rules
 - An exception is one wrong *value* in every mode, and not one wrong step. So among directions, the

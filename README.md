@@ -227,7 +227,8 @@ directions or order. rules.stet defines a match, and proved.stet names the types
 - No occurrence is ranked before a stricter one, and those that tie are in order of sequence and
   start.
 - Nothing is refused but a NaN or an empty example. A failure for a NaN says where the first one is.
-- No call runs forever, and none panics unless you make one of the two mistakes listed below.
+- No call runs forever, and none panics unless you make one of the two mistakes listed below. So a
+  program that says `must not panic` can be released, with or without a pace.
 - A search compares a stretch with the example only if their first 16 steps go the same way. If an
   outlier is allowed, one of those steps or two adjacent ones may differ.
 

@@ -55,6 +55,9 @@ pub fn PacedIndex.new(
   pace: Pace,
   allow_missing: Bool = false,
 ) -> PacedIndex<T> fails UnorderedValue {
+  // A caller that must not panic relies on this claim, here and on each search. The helpers' guards
+  // only hold for what these functions pass them, so they can't be proved one helper at a time.
+  claim never panics
   claim succeeds == (allow_missing or every values in old sequences { is_ordered(values) })
   claim if succeeds {
     identical(result.sequences, old sequences) and result.pace == pace
@@ -82,6 +85,7 @@ pub fn PacedIndex.find(
   mode: RelativeMode,
   allow_outlier: Bool = false,
 ) -> List<PacedOccurrence> fails BadExample {
+  claim never panics
   claim succeeds == (not example.is_empty() and is_ordered(example))
   claim if fails problem { is_wrong_with(example, problem) }
   claim if succeeds {
@@ -107,6 +111,7 @@ pub fn PacedIndex.find_with_intervals<T: Integer>(
   mode: Mode = :intervals,
   allow_outlier: Bool = false,
 ) -> List<PacedOccurrence> fails BadExample {
+  claim never panics
   claim succeeds == (not example.is_empty() and is_ordered(example))
   claim if fails problem { is_wrong_with(example, problem) }
   claim if succeeds {
