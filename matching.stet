@@ -32,13 +32,15 @@ pub type Pattern<T: Ordered> {
 }
   claim is_ordered(@example) and is_ascending(@example, @ascending)
 
-pub fn Pattern.new(example: [T], allow_outlier: Bool) -> Pattern<T> {
+// These methods aren't `pub`, or each importer's release would have to prove their `proved require`
+// lines again for its own types, and all the claims that those rest on.
+internal fn Pattern.new(example: [T], allow_outlier: Bool) -> Pattern<T> {
   proved require is_ordered(example)
 
   Pattern { example, allow_outlier, ascending: example.sorted_indexes((a, b) => a < b) }
 }
 
-pub fn Pattern.fit_directions(self, stretch: [T]) -> Fit? {
+internal fn Pattern.fit_directions(self, stretch: [T]) -> Fit? {
   require stretch.size == @example.size
   proved require is_ordered(stretch)
   claim @is_right(result, left_out => same_directions(@example, stretch, left_out))
@@ -46,7 +48,7 @@ pub fn Pattern.fit_directions(self, stretch: [T]) -> Fit? {
   fit(@allow_outlier, left_out => direction_conflict(@example, stretch, left_out))
 }
 
-pub fn Pattern.fit_order(self, stretch: [T]) -> Fit? {
+internal fn Pattern.fit_order(self, stretch: [T]) -> Fit? {
   require stretch.size == @example.size
   proved require is_ordered(stretch)
   claim @is_right(result, left_out => same_order(@example, stretch, left_out))
@@ -54,7 +56,7 @@ pub fn Pattern.fit_order(self, stretch: [T]) -> Fit? {
   fit(@allow_outlier, left_out => @order_conflict(stretch, left_out))
 }
 
-pub fn Pattern.fit_intervals<T: Ordered + Integer>(self, stretch: [T]) -> Fit? {
+internal fn Pattern.fit_intervals<T: Ordered + Integer>(self, stretch: [T]) -> Fit? {
   require stretch.size == @example.size
   claim @is_right(result, left_out => same_intervals(@example, stretch, left_out))
 

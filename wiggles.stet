@@ -55,9 +55,11 @@ fn look_back<T: Ordered>(values: [T], way: Direction, reach: Reach) -> List<Bool
   var nearest = List<Int>()
   for at, value in values {
     invariant nearest.size == at
+
+    // The bounds stand alone, so that an importer can show that the loops end without any claim.
+    invariant every k in 0..at { -1 <= nearest[k] < k }
     invariant every k in 0..at {
-      -1 <= nearest[k] < k
-        and (nearest[k] < 0 or lies(values, k, way, nearest[k]))
+      (nearest[k] < 0 or lies(values, k, way, nearest[k]))
         and skips_none(values, k, way, nearest[k])
     }
 
@@ -65,7 +67,8 @@ fn look_back<T: Ordered>(values: [T], way: Direction, reach: Reach) -> List<Bool
     // these in turn, so there are no more jumps in all than there are values.
     var other = at - 1
     while other >= 0 and direction(value, values[other]) != way {
-      invariant -1 <= other < at and skips_none(values, at, way, other)
+      invariant -1 <= other < at  // So does this.
+      invariant skips_none(values, at, way, other)
       decreases other + 1
 
       other = nearest[other]

@@ -1,7 +1,5 @@
 #!/bin/sh
-# Releases and runs a program that searches types which the package isn't proved for. An importer's
-# release proves each `proved require` again for its own types, so a change can break it while the
-# package's own proofs still pass.
+# Releases and runs a program that searches types which the package isn't proved for.
 . test/common/new_importer.sh
 
 cat > src/main.stet <<'END'
