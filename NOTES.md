@@ -32,6 +32,7 @@ None.
 15. `point_positions` refuses an occurrence that its index couldn't have found, by a failure and never
     by a panic. It accepts every one that the index did find.
 16. A program that says `must not panic` can be released, for integers and floats, at any pace or none.
+17. A program with no claims of its own can be released with any ordered type, at any pace or none.
 
 ## Other rules
 - An exception is one wrong *value* in every mode, and not one wrong step. So among directions, the

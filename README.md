@@ -180,6 +180,17 @@ the head is on day 6, and the shoulders on 2 and 9
   position 1 to 2.
 - An infinity isn't missing, and a NaN in the example is still refused.
 
+## Releasing a program
+
+A program with no claims of its own can be released with any ordered type, at a pace or with none.
+There are two limits, which are the same for both kinds of index.
+
+- **If your program has any claim,** its release proves this package's claims again for your types.
+  That works for numbers, text, lists and arrays of them, frozen values, and tuples and records of
+  those. It fails where floats are nested more deeply, as in `List<List<F64>>`, `[[F64; 2]; 2]`,
+  `Box<List<F64>>` or a tree of floats.
+- **If it says `must not panic`,** use integers or floats. With other types, the release may be refused.
+
 ## Speed
 
 The index sorts every position by the directions of its next 16 steps. A search looks up the
@@ -290,9 +301,8 @@ The proofs don't cover these two mistakes by a caller.
 - That whole results differ only in their positions after a value is repeated or a leg is filled in.
   What's proved is that the points' values are the same.
 - Searches of other types: text, decimals, tuples, lists, records and ranged integers.
-  test/importer.sh also checks that a program can be released with one type of each of those kinds.
-  Not every type can: at a pace, `stet release` fails for `List<F64>`, `[F64; 2]`, `Frozen<Text>` and
-  `Frozen<List<Int>>`. That's a bug, which REVIEWS.md describes.
+- That a program can be released with those, and with arrays, boxes, frozen values and trees. The
+  scripts in test/ and slow/ try some of each.
 
 Whole results are also compared with a slow model: on every short pattern, on generated and long
 ones, across each integer type's range, and on floats that are very close or very large. At each pace,

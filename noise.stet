@@ -1,7 +1,7 @@
 // Finds the held points that turns drops as noise: the wiggles, and the highs and lows that are
 // outdone. Its time doesn't depend on the reach.
 
-import ./pace_rules { is_a_row, is_beyond, is_outdone_by, noise, standings }
+import ./pace_rules { is_a_row, is_beyond, is_outdone_by, noise }
 import ./rules { is_ordered }
 import ./wiggles { Reach, Standing, find_standings }
 
@@ -13,10 +13,7 @@ pub fn find_noise<T: Ordered + Copy>(values: [T], reach: Reach) -> List<Bool> {
   kinds = find_standings(values, reach)
 
   // With a reach of 1, highs and lows come in turn, so no time is spent looking for rows of them.
-  if reach <= 1 {
-    proof if reach == 1 and is_ordered(values) { none_is_outdone_within_1(values) }
-    return kinds.map(kind => kind is :wiggle)
-  }
+  if reach <= 1 { return kinds.map(kind => kind is :wiggle) }
 
   first = kinds.find_where(kind => kind is not :wiggle)
   last = kinds.find_last_where(kind => kind is not :wiggle)
@@ -79,7 +76,7 @@ fn beats<T: Ordered>(rival: T, value: T, kind: Standing) -> Bool {
   if kind is :high { value < rival } else { rival < value }
 }
 
-// The claims above use these definitions and lemmas, which are never compiled.
+// The claims above use these definitions, which are never compiled.
 
 // The leader is in the last row before the end, and nothing in that row is beyond it.
 spec fn leads_its_row<T: Ordered>(values: [T], kinds: [Standing], leader: Size, end: Int) -> Bool {
@@ -93,29 +90,4 @@ spec fn leads_its_row<T: Ordered>(values: [T], kinds: [Standing], leader: Size, 
         }
       }
     }
-}
-
-proof fn none_is_outdone_within_1<T: Ordered>(values: [T]) {
-  require is_ordered(values)
-  claim every at in 0..values.size {
-    every rival in 0..values.size { not is_outdone_by(values, standings(values, 1), at, rival) }
-  } by {
-    row_is_level(values, min(at, rival), max(at, rival))
-  }
-}
-
-// With a reach of 1, the values can't rise again after a high without passing a low, nor fall after
-// a low without passing a high.
-proof fn row_is_level<T: Ordered>(values: [T], from: Int, to: Int) {
-  require is_ordered(values), 0 <= from <= to < values.size
-
-  spec kinds = standings(values, 1)
-  spec kind = kinds[from]
-  claim if is_a_row(kinds, from, to + 1, kind) {
-    not is_beyond(values[to], values[from], kind)
-      and (to + 1 == values.size or not is_beyond(values[to + 1], values[to], kind))
-      and (kinds[to] != kind or not is_beyond(values[from], values[to], kind))
-  }
-
-  if from < to { row_is_level(values, from, to - 1) }
 }

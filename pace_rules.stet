@@ -4,7 +4,8 @@
 import ./pace { Pace, Point }
 import ./wiggles { Standing }
 
-pub spec fn points_of<T: Exact + Ordered>(values: [T], pace: Pace) -> [Point] {
+// T isn't Exact here, or an importer couldn't prove that its frozen values are fit to be compared.
+pub spec fn points_of<T: Ordered>(values: [T], pace: Pace) -> [Point] {
   claim are_inside(result, values)
 
   held = joined(values, known(values))
@@ -59,11 +60,11 @@ pub spec fn without<T: Exact>(items: [T], is_dropped: [Bool]) -> [T] {
   if is_dropped[end] { before } else { before + [items[end]] }
 }
 
-// The wiggles, and what's outdone. With a reach of 0, there's neither.
+// The wiggles, and what's outdone. turn_laws.stet shows that nothing is outdone with a reach of 1.
 pub spec fn noise<T: Exact + Ordered>(values: [T], reach: Int) -> [Bool] {
   kinds = standings(values, reach)
   range_list(0, values.size)
-    .map(at => kinds[at] is :wiggle or (reach > 0 and is_outdone(values, kinds, at)))
+    .map(at => kinds[at] is :wiggle or (reach > 1 and is_outdone(values, kinds, at)))
 }
 
 // Some rival outdoes it, and it isn't the first or the last of those that aren't wiggles.

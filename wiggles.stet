@@ -17,6 +17,13 @@ pub fn find_standings<T: Ordered + Copy>(values: [T], reach: Reach) -> List<Stan
   claim result.size == values.size
   claim if is_ordered(values) { result == standings(values, reach) }
 
+  // This is only needed for an importer's lists and arrays of floats.
+  prove every i in 0..values.size {
+    every j in 0..values.size { lies(values, i, :down, j) == (values[j] < values[i]) }
+  } by {
+    is_asymmetric(values[i], values[j])
+  }
+
   has_higher = look_both_ways(values, :up, reach)
   has_lower = look_both_ways(values, :down, reach)
   List.filled_by(values.size, at => standing(has_higher[at], has_lower[at]))
@@ -92,3 +99,5 @@ spec fn skips_none<T: Ordered>(values: [T], from: Int, way: Direction, to: Int) 
     every i in to + 1..from { not lies(values, from, way, i) }
   }
 }
+
+proof fn is_asymmetric<T: Ordered>(a: T, b: T) { claim not (a < b and b < a) }
