@@ -257,10 +257,12 @@ So are these laws, in laws.stet.
 
 These are proved for the same types at both paces, and for every reach, with or without missing
 values. pace_rules.stet defines the points, and the laws are in point_laws.stet, paced_laws.stet,
-outline_laws.stet and gap_laws.stet.
+outline_laws.stet, gap_laws.stet and peak_laws.stet.
 
 - Sequences and examples are reduced to just the points that are described above. Points are in order
   and don't overlap, and each has its value at both its first and its last position.
+- At turns, apart from a sequence's first and last points, no peak has anything higher within its
+  reach, and no valley has anything lower.
 - A search matches points just as an `Index` matches values, so the guarantees above hold of points.
 - Each start, last position and outlier's offset is that of the right point in your own sequence, and
   so is each of `point_positions`.

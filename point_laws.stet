@@ -63,7 +63,7 @@ proof fn joining_keeps_order<T: Ordered>(values: [T], points: [Point]) {
   if points.size > 0 { joining_keeps_order(values, points[..points.size - 1]) }
 }
 
-proof fn dropping_keeps_order<T: Ordered>(values: [T], points: [Point], is_dropped: [Bool]) {
+pub proof fn dropping_keeps_order<T: Ordered>(values: [T], points: [Point], is_dropped: [Bool]) {
   require are_in_order(points, values), is_dropped.size == points.size
   claim are_in_order(without(points, is_dropped), values)
 

@@ -10,6 +10,7 @@ import ./laws {
 }
 import ./outline_laws { filling_keeps_outline, repeating_keeps_outline }
 import ./paced_laws { held_points_are_runs, transforming_keeps_results }
+import ./peak_laws { no_turn_is_false }
 import ./turn_laws { none_is_outdone_within_1 }
 import ./updown { Index, Mode, Pace, PacedIndex, PacedOccurrence, RelativeMode }
 
@@ -63,6 +64,7 @@ fn by_order<T: Ordered + Owned + Copy>(search: Search<T>) {
     transforming_changes_nothing(index, example, index, example, mode, allow_outlier)
     held_points_are_runs(example)
     none_is_outdone_within_1(example)
+    no_turn_is_false(example, pace.reach, 0)
     repeating_keeps_outline(example, example, 0, pace)
     filling_keeps_outline(example, example, 0)
     transforming_keeps_results(paced, example, paced, example, mode, allow_outlier)
