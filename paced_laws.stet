@@ -135,9 +135,4 @@ proof fn transforming_keeps_drops<T: Ordered, U: Ordered>(before: [T], after: [U
   // The same values are highs, lows and wiggles, and so the same ones are outdone.
   kinds = standings(before, reach)
   prove standings(after, reach) == kinds
-  prove every at in 0..before.size {
-    every rival in 0..before.size {
-      is_outdone_by(before, kinds, at, rival) == is_outdone_by(after, kinds, at, rival)
-    }
-  }
 }

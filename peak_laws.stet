@@ -66,7 +66,6 @@ pub proof fn no_turn_is_false<T: Ordered>(values: [T], reach: Reach, at: Int) {
   only_noise_is_between(runs, is_noise, from - 1, to, value)
   (before, first, last, after) = (sources[from - 1], sources[from], sources[to - 1], sources[to])
   prove is_beyond(value, runs[before], kind) and is_beyond(value, runs[after], kind)
-  prove is_turn_between(runs, reach, before, after, runs[first], kind)
   turn_is_true(runs, reach, before, first, last, after, kind)
   prove points[at] == Point { first: held[first].first, last: held[last].last }
   prove none_is_beyond(runs, first - reach, last + reach, value, kind)

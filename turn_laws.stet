@@ -92,7 +92,6 @@ proof fn no_rival_is_beyond<T: Ordered>(
   prove every rival in 0..values.size { not is_outdone_by(values, kinds, top, rival) } by {
     prove rival < before or after < rival
     neighbor = if rival < before { before } else { after }
-    prove kinds[neighbor] == kind
     prove is_outdone_by(values, kinds, neighbor, rival)
     prove is_outdone(values, kinds, neighbor)
   }
@@ -118,10 +117,14 @@ proof fn turn_has_its_kind<T: Ordered>(
   if kinds[at] == kind { return }
   none_is_outdone_within_1(values)
   prove not is_outdone(values, kinds, at)
+
+  // It was kept, so a high must stand between it and each of its lower neighbors.
   prove not is_outdone_by(values, kinds, at, before) and not is_outdone_by(values, kinds, at, after)
 
   no_rival_is_beyond(values, reach, before, after, value, kind)
   kind_means_none_is_beyond(values, reach, at, kinds[at])
+
+  // The next value is higher, so there can't be a high on both sides.
   prove is_beyond(values[at + 1], value, kind)
   prove every from in before..at {
     every to in at + 1..after + 1 { kinds[from] != kind or kinds[to] != kind }
@@ -152,7 +155,6 @@ proof fn extremes_bound_the_rest<T: Ordered>(
   kind_means_none_is_beyond(values, reach, from, kind)
   kind_means_none_is_beyond(values, reach, to, kind)
   kind_means_none_is_beyond(values, reach, top, kind)
-  prove not is_beyond(values[top], value, kind)
 }
 
 // Neighbors differ, so no value is both a high and a low.
@@ -160,9 +162,6 @@ proof fn kind_means_none_is_beyond<T: Ordered>(values: [T], reach: Int, at: Int,
   require are_held(values), values.size > 1, reach > 0, 0 <= at < values.size, kind is not :wiggle
   claim (standings(values, reach)[at] == kind)
     == none_is_beyond(values, at - reach, at + reach, values[at], kind)
-
-  neighbor = if at == 0 { 1 } else { at - 1 }
-  prove values[neighbor] < values[at] or values[at] < values[neighbor]
 }
 
 // The position of the highest value, among the first of a range and those in it that count.
