@@ -45,8 +45,10 @@ demo/main.stet is a longer example. Build it with `stet build demo/main.stet -o 
 A search fails if the example is empty or holds a NaN. Positions count from 0.
 
 `find_with_intervals` takes Int, i8 to i32, u8 to u64 and their ranges, such as
-`u8 where it <= 127`. Convert a distinct type first, and for a Decimal use its `units`. A generic function
-imports the trait `Integer` and asks for `T: Integer`, with or without a pace. You can't add a type to it.
+`u8 where it <= 127`. Convert a distinct type first, and for a Decimal use its `units`.
+
+To call it from a generic function, with or without a pace, import the trait `Integer`. You can't give
+that trait to any other type.
 
 ```stet
 fn count_transpositions<T: Integer>(index: Index<T>, example: [T]) -> Size {
@@ -102,7 +104,7 @@ the head is on day 11, and the shoulders on 4 and 18
 | Pace | Its points |
 |-|-|
 | `Pace.held()`, for tunes | Each run of equal neighboring values is one point. |
-| `Pace.turns(reach: 0)`, for prices | It starts from the held points, and drops each that has both a higher and a lower one within the reach. With a reach above 0, each one left is a high or a low. Of several highs in a row it keeps only the highest, and of lows the lowest, with any that tie, though the first and last points left always stay. Then it joins equal neighbors, and keeps the first, the last, the peaks and the valleys. |
+| `Pace.turns(reach: 0)`, for prices | It starts from the held points, and drops each that has both a higher and a lower one within the reach. With a reach above 0, each one left is a high, with none higher within the reach, or a low, with none lower. Of several highs in a row it keeps only the highest, and of lows the lowest, with any that tie, though the first and last points left always stay. Then it joins equal neighbors, and keeps the first, the last, the peaks and the valleys. |
 
 The example is reduced at the same pace, but always with a reach of 0, so draw it without noise. Its
 points are matched against consecutive points of one sequence, with the same modes, outliers, ranking
@@ -140,7 +142,8 @@ the reach is higher, and a valley only if nothing is lower.
 
 - **Use 0 for clean data.** A reach of 1 gives the same points.
 - **Make it as long as a wiggle lasts,** from where the price turns back until it passes that level
-  again. A dip of one day that's made up on the next, as in 30 28 40, needs 2.
+  again. A dip of one day that's made up on the next, as in 30 28 40, needs 2. A dip that's lower
+  than everything within the reach isn't a wiggle, and may stay as a valley.
 - **Keep it no longer than the shortest leg that you want to find.** Beyond that, a shoulder may be
   dropped because the slope of the head is within its reach. The chart above, whose shortest leg is 3
   days, is found with a reach of 2 to 4. With less the wiggles are in the way, and with more only the
@@ -189,7 +192,8 @@ There are two limits, which are the same for both kinds of index.
   That works for numbers, text, lists and arrays of them, frozen values, and tuples and records of
   those. It fails where floats are nested more deeply, as in `List<List<F64>>`, `[[F64; 2]; 2]`,
   `Box<List<F64>>` or a tree of floats.
-- **If it says `must not panic`,** use integers or floats. With other types, the release may be refused.
+- **If it says `must not panic`,** it's released for integers and floats. With other types, it may be
+  refused.
 
 ## Speed
 
@@ -213,15 +217,15 @@ shoulders of 7 points. A `PacedIndex` keeps the sequences, and for each point a 
 
 | Pace | Indexing | Order | Order with an outlier |
 |-|-:|-:|-:|
-| Held | 1.2 s | 11 ms | 290 ms |
-| Turns | 0.9 s | 44 ms | 76 ms |
-| Turns, with a reach of 10 | 0.7 s | 4 ms | 9 ms |
+| Held | 0.7 s | 9 ms | 240 ms |
+| Turns | 1.0 s | 42 ms | 79 ms |
+| Turns, with a reach of 10 | 0.8 s | 4 ms | 9 ms |
 
-A longer reach takes no longer to index. At turns, the points always rise and fall alternately, so the
+A long reach takes no longer to index than a reach of 2. At turns, the points always rise and fall alternately, so the
 index can only rule out about half of them. There a search's time grows with the number of points,
 and a longer example doesn't make it faster.
 
-bench/missing.stet indexed ten million floats in under a second at either pace, with none, half or all
+bench/missing.stet indexed ten million floats in about a second at either pace, with none, half or all
 of them missing.
 
 ## What's proved
@@ -238,8 +242,7 @@ directions or order. rules.stet defines a match, and proved.stet names the types
 - No occurrence is ranked before a stricter one, and those that tie are in order of sequence and
   start.
 - Nothing is refused but a NaN or an empty example. A failure for a NaN says where the first one is.
-- No call runs forever, and none panics unless you make one of the two mistakes listed below. So a
-  program that says `must not panic` can be released, with or without a pace.
+- No call runs forever, and none panics unless you make one of the two mistakes listed below.
 - A search compares a stretch with the example only if their first 16 steps go the same way. If an
   outlier is allowed, one of those steps or two adjacent ones may differ.
 
@@ -303,8 +306,8 @@ The proofs don't cover these two mistakes by a caller.
 - That whole results differ only in their positions after a value is repeated or a leg is filled in.
   What's proved is that the points' values are the same.
 - Searches of other types: text, decimals, tuples, lists, records and ranged integers.
-- That a program can be released with those, and with arrays, boxes, frozen values and trees. The
-  scripts in test/ and slow/ try some of each.
+- Which programs can be released. The scripts in test/ and slow/ try those types, arrays, boxes, frozen
+  values and trees, generic helpers, and `must not panic` for each integer and float type.
 
 Whole results are also compared with a slow model: on every short pattern, on generated and long
 ones, across each integer type's range, and on floats that are very close or very large. At each pace,
