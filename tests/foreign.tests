@@ -28,6 +28,12 @@ test "an index that lacks a result's sequence refuses it" {
   expect index.point_positions(head_and_shoulders()) fails :missing_sequence
 }
 
+test "an index that has another pace and lacks the sequence too gives the pace as its reason" {
+  found = index_of([1, 2], Pace.held()).find([1, 2], :order)
+  expect found.size == 1
+  expect PacedIndex<Int>.new([], Pace.turns(reach: 2)).point_positions(found[0]) fails :other_pace
+}
+
 test "an index that lacks a result's points refuses it" {
   index = index_of(noisy_chart[..12], Pace.turns(reach: 2))
   expect index.point_positions(head_and_shoulders()) fails :other_points

@@ -91,6 +91,16 @@ test "a wrong first note is blamed, and not the gap before it" {
   ]
 }
 
+test "both offsets of an outlier lead across gaps to known values" {
+  index = index_of([1.0, nan, 3.0, 3.0, nan, 2.0, nan, 4.0, nan], Pace.held())
+  found = index.find([1.0, 2.0, 3.0, 4.0], :order, allow_outlier: true)
+  outlier = Outlier { offset: 2, other_offset: 5 }
+  expect found == [
+    PacedOccurrence { sequence: 0, start: 0, last: 7, pace: Pace.held(), mode: :order, outlier },
+  ]
+  expect index.point_positions(found[0]) == [0, 2, 5, 7]
+}
+
 fn rises_across<T: Ordered + Owned + Copy>(low: T, gap: T, high: T) -> List<(Int, Int)> {
   index = PacedIndex<T>.new([[gap, low, gap, high, gap]], each_pace(), allow_missing: true)
   extents(index.find([low, high], :order))

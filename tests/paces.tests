@@ -1,6 +1,8 @@
 // Worked examples of searches at a pace, which use the package as its callers do.
 
-import updown { Outlier, Pace, PacedIndex, PacedOccurrence, Reach, UnorderedValue }
+import updown {
+  Index, Occurrence, Outlier, Pace, PacedIndex, PacedOccurrence, Reach, UnorderedValue,
+}
 
 pub fn index_of(values: [Int], pace: Pace) -> PacedIndex<Int> {
   PacedIndex<Int>.new([values.list()], pace)
@@ -53,6 +55,22 @@ test "both offsets of an outlier count positions from the result's start" {
   ]
 }
 
+test "a wrong note that joins its neighbor is an outlier only with no pace" {
+  sung: List<Int> = [60, 62, 62, 65, 67]
+  tune: List<Int> = [60, 62, 64, 65, 67]
+  expect index_of(sung, Pace.held()).find_with_intervals(tune, allow_outlier: true) == []
+  expect Index<Int>.new([sung]).find_with_intervals(tune, allow_outlier: true)
+    == [Occurrence { sequence: 0, start: 0, mode: :intervals, outlier: Outlier { offset: 2 } }]
+}
+
+test "so is a wrong price that removes a turn" {
+  prices: List<Int> = [2, 5, 3, 0, 4, 6, 1]
+  example: List<Int> = [2, 5, 3, 7, 4, 6, 1]
+  expect index_of(prices, Pace.turns(reach: 0)).find(example, :order, allow_outlier: true) == []
+  expect Index<Int>.new([prices]).find(example, :order, allow_outlier: true)
+    == [Occurrence { sequence: 0, start: 0, mode: :order, outlier: Outlier { offset: 3 } }]
+}
+
 test "a head and shoulders is found however long its legs are" {
   index = index_of([10, 12, 15, 13, 16, 18, 20, 20, 17, 14, 17, 11, 9], Pace.turns())
   found = index.find([2, 5, 3, 7, 4, 6, 1], :order)
@@ -66,6 +84,15 @@ test "at turns, the example is reduced too, and results are ranked as usual" {
   expect found.map(each => (each.start, each.last, each.mode))
     == [(4, 8, :order), (0, 4, :directions)]
   expect found.map(each => index.point_positions(each)) == [[4, 7, 8], [0, 2, 4]]
+}
+
+test "at turns, intervals are those between points, and rank first" {
+  sequences: List<List<Int>> = [[60, 62, 64, 63, 62, 65, 67], [50, 54, 52, 57], [0, 8, 4, 14]]
+  index = PacedIndex<Int>.new(sequences, Pace.turns(reach: 0))
+  found = index.find_with_intervals([0, 4, 2, 7], :order)
+  expect found.map(each => (each.sequence, each.start, each.last, each.mode))
+    == [(0, 0, 6, :intervals), (1, 0, 3, :intervals), (2, 0, 3, :order)]
+  expect index.point_positions(found[0]) == [0, 2, 4, 6]
 }
 
 test "a leg is taken whole, so an excerpt that's cut in mid-leg may not match its source" {
@@ -95,6 +122,20 @@ test "README.md's noisy chart is found with a reach of 2 to 4" {
   if 2 <= reach <= 4 { expect marks == [[0, 4, 7, 11, 15, 18, 22]] } else { expect marks == [] }
 }
 
+test "a noisy chart finds itself only with no reach, but its points' values find it with one" {
+  exact = index_of(noisy_chart, Pace.turns(reach: 0))
+  itself = exact.find(noisy_chart, :order)
+  expect extents(itself) == [(0, 22)]
+  expect exact.point_positions(itself[0]).size == 15
+
+  index = index_of(noisy_chart, Pace.turns(reach: 2))
+  expect index.find(noisy_chart, :order) == []
+
+  found = index.find([20, 50, 30, 70, 40, 60, 10], :order)
+  expect extents(found) == [(0, 22)]
+  expect index.point_positions(found[0]) == [0, 4, 7, 11, 15, 18, 22]
+}
+
 test "a reach that's longer than a sequence leaves its lowest and highest values" {
   index = index_of([1, 4, 3, 6, 9, 7, 8, 5, 2], Pace.turns(each(1_000, Int.max_value())))
   expect index.find([1, 3, 2], :order) == []
@@ -114,6 +155,11 @@ const two_dips: List<Int> = [10, 20, 21, 22, 15, 23, 24, 25, 14, 26, 27]
 // An example of one value is found at every point.
 fn points(values: [Int], reach: Reach) -> List<(Int, Int)> {
   extents(index_of(values, Pace.turns(reach)).find([8], :order))
+}
+
+test "a reach can drop a sequence's latest values, and its first" {
+  expect points([10, 20, 30, 40, 50, 40, 30, 20, 25, 22], 2) == [(0, 0), (4, 4), (7, 7)]
+  expect points([25, 27, 22, 30, 40, 50, 40, 30], 2) == [(2, 2), (5, 5), (7, 7)]
 }
 
 test "a dip isn't a peak, though the next dip is lower" {
