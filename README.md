@@ -231,7 +231,7 @@ of them missing.
 ## What's proved
 
 These are proved for searches of Int, i8 to i32 and u8 to u64 in every mode, and of F32 and F64 by
-directions or order. rules.stet defines a match, and proved.stet names the types.
+directions or order. definitions/rules.stet defines a match, and proved.stet names the types.
 
 - Every stretch that matches is returned exactly once, including ones that overlap and, if it's
   allowed, ones with an outlier.
@@ -246,7 +246,7 @@ directions or order. rules.stet defines a match, and proved.stet names the types
 - A search compares a stretch with the example only if their first 16 steps go the same way. If an
   outlier is allowed, one of those steps or two adjacent ones may differ.
 
-So are these laws, in laws.stet.
+So are these laws, in laws/.
 
 - A strictly increasing transformation of the sequences, the example or both never changes the list
   that `find` returns: it has the same occurrences, modes and outliers, in the same order. That's
@@ -259,8 +259,7 @@ So are these laws, in laws.stet.
 - Intervals are exact, however large the integers are.
 
 These are proved for the same types at both paces, and for every reach, with or without missing
-values. pace_rules.stet defines the points, and the laws are in point_laws.stet, paced_laws.stet,
-outline_laws.stet, gap_laws.stet and peak_laws.stet.
+values. definitions/pace_rules.stet defines the points, and the laws are in laws/ and lemmas/.
 
 - Sequences and examples are reduced to just the points that are described above. Points are in order
   and don't overlap, and each has its value at both its first and its last position.
@@ -282,7 +281,7 @@ outline_laws.stet, gap_laws.stet and peak_laws.stet.
 - No result starts on a missing value, ends on one or blames one.
 
 That an outlier is a value which another could replace is proved only for Int, in every mode, in
-outliers.stet.
+laws/outliers.stet.
 
 - If another Int at one position would make a stretch match, it counts as matching apart from that one.
 - If a stretch matches apart from one position, some number there would make it match. That number may

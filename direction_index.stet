@@ -4,8 +4,8 @@
 // in the highest bits. The places are sorted by key, so those that start with the same steps are
 // side by side, and a binary search finds them.
 
+import ./definitions/rules { is_ordered, is_promising, same_directions }
 import ./direction { Direction, direction }
-import ./rules { is_ordered, is_promising, same_directions, starts_alike }
 
 // A key has two bits for each step. A longer example is looked up by its first steps.
 const key_steps = 16

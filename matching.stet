@@ -4,11 +4,11 @@
 // to. An outlier has to be one end of any conflict, so there are only two offsets to try leaving
 // out.
 
-import ./direction { direction, is_turn }
-import ./integer { Integer }
-import ./rules {
+import ./definitions/rules {
   compares_alike, is_ordered, same_directions, same_distance, same_intervals, same_order,
 }
+import ./direction { direction, is_turn }
+import ./integer { Integer }
 
 // The one value that keeps a stretch from matching. Offsets count from the stretch's start.
 pub data Outlier {

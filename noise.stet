@@ -1,8 +1,8 @@
 // Finds the held points that turns drops as noise: the wiggles, and the highs and lows that are
 // outdone. Its time doesn't depend on the reach.
 
-import ./pace_rules { is_a_row, is_beyond, is_outdone_by, noise }
-import ./rules { is_ordered }
+import ./definitions/pace_rules { is_a_row, is_beyond, is_outdone_by, noise }
+import ./definitions/rules { is_ordered }
 import ./wiggles { Reach, Standing, find_standings }
 
 // Says of each value whether it's noise.

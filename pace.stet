@@ -1,10 +1,12 @@
 // Reduces a sequence to points, so that a shape can be found however long its parts last.
 
+import ./definitions/pace_rules {
+  are_inside, heights, joined, known, mid_legs, one_each, points_of, without,
+}
+import ./definitions/rules { is_ordered }
 import ./direction { is_turn }
+import ./lemmas/reduction { all_are_known, held_are_in_order }
 import ./noise { find_noise }
-import ./pace_rules { are_inside, heights, joined, known, mid_legs, one_each, points_of, without }
-import ./point_laws { all_are_known, held_are_in_order }
-import ./rules { is_ordered }
 import ./wiggles { Reach }
 
 // How to reduce a sequence. It's plain data, so that a result which holds one can be printed or

@@ -2,16 +2,16 @@
 // they're used with, so it uses them with each type that README.md names.
 
 import ./direction_index { candidates_have_room }
-import ./gap_laws { gaps_match_as_if_filled, results_avoid_gaps }
 import ./integer { Integer }
-import ./laws {
+import ./laws/gaps { gaps_match_as_if_filled, results_avoid_gaps }
+import ./laws/outlines { filling_keeps_outline, repeating_keeps_outline }
+import ./laws/peaks { no_turn_is_false }
+import ./laws/searches {
   are_transformed, both_calls_find_the_same, integer_ties_match_only_ties, intervals_are_exact,
   is_transformed, ties_match_only_ties, transforming_changes_nothing,
 }
-import ./outline_laws { filling_keeps_outline, repeating_keeps_outline }
-import ./paced_laws { held_points_are_runs, transforming_keeps_results }
-import ./peak_laws { no_turn_is_false }
-import ./turn_laws { none_is_outdone_within_1 }
+import ./laws/transformations { held_points_are_runs, transforming_keeps_results }
+import ./laws/turns { none_is_outdone_within_1 }
 import ./updown { Index, Mode, Pace, PacedIndex, PacedOccurrence, RelativeMode }
 
 // Stands for any search that a caller could make.

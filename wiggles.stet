@@ -1,8 +1,8 @@
 // Tells the wiggles from the highs and the lows, in a time that doesn't depend on the reach.
 
+import ./definitions/pace_rules { standings }
+import ./definitions/rules { is_ordered }
 import ./direction { Direction, direction }
-import ./pace_rules { standings }
-import ./rules { is_ordered }
 
 // How far to look on each side of a value.
 pub type Reach = Int where it >= 0

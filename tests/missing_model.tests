@@ -2,7 +2,7 @@
 // ticket says. Then tries the rules that must hold, without the model.
 
 import random
-import updown { Mode, Outlier, PacedIndex, PacedOccurrence, RelativeMode }
+import updown { Mode, Outlier, PacedIndex, PacedOccurrence }
 import ./model { Small, all_lists }
 import ./pace_model { Marked, ModelPace, each_pace, marked, paced_model, widened }
 

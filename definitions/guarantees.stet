@@ -1,11 +1,11 @@
 // What a search promises about its results. The claims on find and find_with_intervals are written
 // in these definitions, which are never compiled.
 
-import ./direction_index { Place }
-import ./integer { Integer }
-import ./matching { blames_rightly }
+import ../direction_index { Place }
+import ../integer { Integer }
+import ../matching { blames_rightly }
+import ../updown { BadExample, Mode, Occurrence, Outlier }
 import ./rules { is_ordered, same_directions, same_intervals, same_order }
-import ./updown { BadExample, Mode, Occurrence, Outlier }
 
 // The code ranks modes by the order that they're declared in, so the claims mustn't.
 spec fn strictness(mode: Mode) -> Int {

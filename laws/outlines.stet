@@ -1,13 +1,15 @@
 // Laws about what doesn't change a sequence's outline, which is the values of its points. A search
 // at a pace sees only outlines, so such a change can only move the positions in its results.
-// Nothing here is compiled, and it's proved for the types that proved.stet names.
+//
+// These laws are never compiled, and are proved for the types that proved.stet names. The running
+// code mustn't import them, or an importer's release might have to prove them again.
 
-import ./pace { Pace, Point }
-import ./pace_rules {
+import ../definitions/pace_rules {
   are_inside, gaps, heights, joined, known, mid_legs, noise, one_each, points_of, without,
 }
-import ./point_laws { none_is_dropped }
-import ./rules { is_ordered }
+import ../definitions/rules { is_ordered }
+import ../lemmas/reduction { none_is_dropped }
+import ../pace { Pace, Point }
 
 pub spec fn outline<T: Ordered>(values: [T], pace: Pace) -> [T] {
   heights(values, points_of(values, pace))

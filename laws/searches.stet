@@ -1,13 +1,15 @@
-// Laws about whole searches, worded from the caller's side. They're never compiled, and are proved
-// for the types that proved.stet names.
+// Laws about what an Index finds, worded from the caller's side.
+//
+// These laws are never compiled, and are proved for the types that proved.stet names. The running
+// code mustn't import them, or an importer's release might have to prove them again.
 
-import ./direction_index { Place }
-import ./guarantees {
+import ../definitions/guarantees {
   accepts_integers, accepts_relative, all_are_right, belongs_before, is_strictest, none_is_missed,
 }
-import ./integer { Integer }
-import ./rules { is_ordered, same_directions, same_intervals, same_order }
-import ./updown { Index, Mode, Occurrence, RelativeMode }
+import ../definitions/rules { is_ordered, same_directions, same_intervals, same_order }
+import ../direction_index { Place }
+import ../integer { Integer }
+import ../updown { Index, Mode, Occurrence, RelativeMode }
 
 // In order mode, equal values match only equal values. That goes for an order match that a looser
 // search finds too, and for all the values but an outlier.

@@ -1,8 +1,8 @@
 // What a sequence's points are, in the plainest terms. The claims are written in these definitions,
 // which are never compiled.
 
-import ./pace { Pace, Point }
-import ./wiggles { Standing }
+import ../pace { Pace, Point }
+import ../wiggles { Standing }
 
 // T isn't Exact here, or an importer couldn't prove that its frozen values are fit to be compared.
 pub spec fn points_of<T: Ordered>(values: [T], pace: Pace) -> [Point] {
@@ -60,7 +60,7 @@ pub spec fn without<T: Exact>(items: [T], is_dropped: [Bool]) -> [T] {
   if is_dropped[end] { before } else { before + [items[end]] }
 }
 
-// The wiggles, and what's outdone. turn_laws.stet shows that nothing is outdone with a reach of 1.
+// The wiggles, and what's outdone. laws/turns.stet shows that nothing is outdone with a reach of 1.
 pub spec fn noise<T: Exact + Ordered>(values: [T], reach: Int) -> [Bool] {
   kinds = standings(values, reach)
   range_list(0, values.size)

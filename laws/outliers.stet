@@ -1,7 +1,10 @@
-// Shows that rules.stet is right about outliers. It defines one by leaving an offset out, while a
-// caller means that another value there would make the stretch match. Nothing here is compiled.
+// Laws which show that definitions/rules.stet is right about outliers. It defines one by leaving an
+// offset out, while a caller means that another value there would make the stretch match.
+//
+// These laws are never compiled, and are proved for Int alone. The running code mustn't import
+// them, or an importer's release might have to prove them again.
 
-import ./rules { same_directions, same_intervals, same_order }
+import ../definitions/rules { same_directions, same_intervals, same_order }
 
 // If changing one value gives a match, then so does leaving it out.
 pub proof fn mendable_is_accepted(example: [Int], stretch: [Int], offset: Size, value: Int) {

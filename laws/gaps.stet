@@ -1,11 +1,13 @@
-// Laws about missing values, worded from the caller's side. They're never compiled, and are proved
-// for the types that proved.stet names.
+// Laws about missing values, worded from the caller's side.
+//
+// These laws are never compiled, and are proved for the types that proved.stet names. The running
+// code mustn't import them, or an importer's release might have to prove them again.
 
-import ./laws { transforming_changes_nothing }
-import ./outline_laws { known_values, merged, outline, outline_is_of_merged }
-import ./pace { Pace }
-import ./rules { is_ordered }
-import ./updown { PacedIndex, PacedOccurrence, RelativeMode }
+import ../definitions/rules { is_ordered }
+import ../pace { Pace }
+import ../updown { PacedIndex, PacedOccurrence, RelativeMode }
+import ./outlines { known_values, merged, outline, outline_is_of_merged }
+import ./searches { transforming_changes_nothing }
 
 // A search finds the same points as it would if the gaps had been filled in by hand, with the same
 // modes and outliers and in the same order. Each index reports them in its own positions.

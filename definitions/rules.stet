@@ -2,7 +2,7 @@
 // are never compiled. In each, the stretch is as long as the example, and left_out is an offset
 // that isn't compared.
 
-import ./integer { Integer }
+import ../integer { Integer }
 
 // There's no NaN among the values.
 pub spec fn is_ordered<T: Exact + Ordered>(values: [T]) -> Bool {

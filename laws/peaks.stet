@@ -1,12 +1,16 @@
-// The law that a peak or a valley is a true one, worded from the caller's side. turn_laws.stet has
-// the reason, and this traces a point back to the held points that it's about. Nothing here is
-// compiled, and it's proved for the types that proved.stet names.
+// The law that a peak or a valley is a true one, worded from the caller's side. turns.stet has the
+// reason, and this traces a point back to the held points that it's about.
+//
+// These laws are never compiled, and are proved for the types that proved.stet names. The running
+// code mustn't import them, or an importer's release might have to prove them again.
 
-import ./pace { Pace, Point }
-import ./pace_rules { heights, is_beyond, joined, known, mid_legs, noise, points_of, without }
-import ./point_laws { are_in_order, dropping_keeps_order, held_are_in_order }
-import ./turn_laws { are_held, is_turn_between, none_is_beyond, turn_is_true }
-import ./wiggles { Reach, Standing }
+import ../definitions/pace_rules {
+  heights, is_beyond, joined, known, mid_legs, noise, points_of, without,
+}
+import ../lemmas/reduction { are_in_order, dropping_keeps_order, held_are_in_order }
+import ../pace { Pace, Point }
+import ../wiggles { Reach, Standing }
+import ./turns { are_held, none_is_beyond, turn_is_true }
 
 // Apart from the first and the last, a point that the values rise to has nothing higher within its
 // reach, and one that they fall to has nothing lower. It may be joined from several held points.

@@ -1,11 +1,11 @@
-// Laws about a sequence's points. They're never compiled, and are proved for the types that
-// proved.stet names.
+// What's true of the points that any sequence is reduced to. It's never compiled, but the running
+// code's proofs cite it, so it mustn't import anything from laws/.
 
-import ./pace { Pace, Point }
-import ./pace_rules {
+import ../definitions/pace_rules {
   are_inside, gaps, heights, joined, known, mid_legs, noise, one_each, points_of, without,
 }
-import ./rules { is_ordered }
+import ../definitions/rules { is_ordered }
+import ../pace { Pace, Point }
 
 // Points follow one another without overlapping.
 pub spec fn are_apart(points: [Point]) -> Bool {

@@ -1,16 +1,17 @@
-// Laws about paces, worded from the caller's side. They're never compiled, and are proved for the
-// types that proved.stet names. The package's code mustn't import this, or each importer's release
-// would have to prove laws.stet again.
+// Laws about paces, worded from the caller's side.
+//
+// These laws are never compiled, and are proved for the types that proved.stet names. The running
+// code mustn't import them, or an importer's release might have to prove them again.
 
-import ./laws { is_transformed, transforming_changes_nothing }
-import ./pace { Pace, Point, for_examples }
-import ./pace_rules {
-  are_inside, gaps, heights, is_outdone_by, joined, known, mid_legs, noise, one_each, points_of,
-  standings, without,
+import ../definitions/pace_rules {
+  are_inside, gaps, heights, joined, known, mid_legs, noise, one_each, points_of, standings,
+  without,
 }
-import ./point_laws { all_are_known, points_are_in_order }
-import ./rules { is_ordered }
-import ./updown { PacedIndex, RelativeMode }
+import ../definitions/rules { is_ordered }
+import ../lemmas/reduction { all_are_known, points_are_in_order }
+import ../pace { Pace, Point, for_examples }
+import ../updown { PacedIndex, RelativeMode }
+import ./searches { is_transformed, transforming_changes_nothing }
 
 // Held points are the runs of equal values. They cover the sequence, and neighbors differ.
 pub proof fn held_points_are_runs<T: Ordered>(values: [T]) {

@@ -1,10 +1,13 @@
-// Laws about the highs and lows among held points. They're never compiled, and are proved for the
-// types that proved.stet names. The package's code mustn't import this, or an importer might have
-// to prove it.
+// Laws about the highs and lows among held points.
+//
+// These laws are never compiled, and are proved for the types that proved.stet names. The running
+// code mustn't import them, or an importer's release might have to prove them again.
 
-import ./pace_rules { is_a_row, is_beyond, is_outdone, is_outdone_by, noise, standings }
-import ./rules { is_ordered }
-import ./wiggles { Standing }
+import ../definitions/pace_rules {
+  is_a_row, is_beyond, is_outdone, is_outdone_by, noise, standings,
+}
+import ../definitions/rules { is_ordered }
+import ../wiggles { Standing }
 
 // These are the values of held points.
 pub spec fn are_held<T: Ordered>(values: [T]) -> Bool {
