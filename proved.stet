@@ -5,13 +5,14 @@ import ./direction_index { candidates_have_room }
 import ./integer { Integer }
 import ./laws/gaps { gaps_match_as_if_filled, results_avoid_gaps }
 import ./laws/outlines { filling_keeps_outline, repeating_keeps_outline }
-import ./laws/peaks { no_turn_is_false }
+import ./laws/peaks { no_turn_is_false, none_is_outdone_within_1 }
 import ./laws/searches {
-  are_transformed, both_calls_find_the_same, integer_ties_match_only_ties, intervals_are_exact,
-  is_transformed, ties_match_only_ties, transforming_changes_nothing,
+  both_calls_find_the_same, integer_ties_match_only_ties, intervals_are_exact, ties_match_only_ties,
 }
-import ./laws/transformations { held_points_are_runs, transforming_keeps_results }
-import ./laws/turns { none_is_outdone_within_1 }
+import ./laws/transformations {
+  are_transformed, is_transformed, transforming_changes_nothing, transforming_keeps_results,
+}
+import ./lemmas/reduction { held_points_are_runs }
 import ./updown { Index, Mode, Pace, PacedIndex, PacedOccurrence, RelativeMode }
 
 // Stands for any search that a caller could make.

@@ -60,7 +60,7 @@ pub spec fn without<T: Exact>(items: [T], is_dropped: [Bool]) -> [T] {
   if is_dropped[end] { before } else { before + [items[end]] }
 }
 
-// The wiggles, and what's outdone. laws/turns.stet shows that nothing is outdone with a reach of 1.
+// The wiggles, and what's outdone. laws/peaks.stet shows that nothing is outdone with a reach of 1.
 pub spec fn noise<T: Exact + Ordered>(values: [T], reach: Int) -> [Bool] {
   kinds = standings(values, reach)
   range_list(0, values.size)

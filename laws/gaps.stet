@@ -7,7 +7,7 @@ import ../definitions/rules { is_ordered }
 import ../pace { Pace }
 import ../updown { PacedIndex, PacedOccurrence, RelativeMode }
 import ./outlines { known_values, merged, outline, outline_is_of_merged }
-import ./searches { transforming_changes_nothing }
+import ./transformations { transforming_changes_nothing }
 
 // A search finds the same points as it would if the gaps had been filled in by hand, with the same
 // modes and outliers and in the same order. Each index reports them in its own positions.

@@ -1,16 +1,17 @@
-// The law that a peak or a valley is a true one, worded from the caller's side. turns.stet has the
-// reason, and this traces a point back to the held points that it's about.
+// The law that a peak or a valley is a true one, worded from the caller's side. Its proof traces a
+// point back to the held points that it's made from, and then reasons about those.
 //
 // These laws are never compiled, and are proved for the types that proved.stet names. The running
 // code mustn't import them, or an importer's release might have to prove them again.
 
 import ../definitions/pace_rules {
-  heights, is_beyond, joined, known, mid_legs, noise, points_of, without,
+  heights, is_a_row, is_beyond, is_outdone, is_outdone_by, joined, known, mid_legs, noise,
+  points_of, standings, without,
 }
+import ../definitions/rules { is_ordered }
 import ../lemmas/reduction { are_in_order, dropping_keeps_order, held_are_in_order }
 import ../pace { Pace, Point }
 import ../wiggles { Reach, Standing }
-import ./turns { are_held, none_is_beyond, turn_is_true }
 
 // Apart from the first and the last, a point that the values rise to has nothing higher within its
 // reach, and one that they fall to has nothing lower. It may be joined from several held points.
@@ -166,4 +167,213 @@ proof fn runs_are_joined<T: Ordered>(values: [T], points: [Point], at: Int) {
 
   earlier = points[..points.size - 1]
   if at < joined(values, earlier).size { runs_are_joined(values, earlier, at) }
+}
+
+// The rest of this file is the reason, which is about the values of held points alone.
+
+// These are the values of held points.
+spec fn are_held<T: Ordered>(values: [T]) -> Bool {
+  is_ordered(values) and every i in 1..values.size { values[i - 1] != values[i] }
+}
+
+// Nothing in the range is above the given value, for a high, or below it, for a low.
+spec fn none_is_beyond<T: Ordered>(
+  values: [T],
+  from: Int,
+  to: Int,
+  value: T,
+  kind: Standing,
+) -> Bool {
+  every i in 0..values.size {
+    if from <= i <= to { not is_beyond(values[i], value, kind) }
+  }
+}
+
+// Once the noise is dropped, all that's between before and after has the given value, and that's
+// beyond both of them.
+spec fn is_turn_between<T: Ordered>(
+  values: [T],
+  reach: Int,
+  before: Int,
+  after: Int,
+  value: T,
+  kind: Standing,
+) -> Bool {
+  is_noise = noise(values, reach)
+  are_held(values)
+    and 0 <= before < after < values.size
+    and not is_noise[before]
+    and not is_noise[after]
+    and is_beyond(value, values[before], kind)
+    and is_beyond(value, values[after], kind)
+    and every i in before + 1..after { is_noise[i] or values[i] == value }
+}
+
+// Nothing is beyond such a turn, from the reach before its first held point to that after its last.
+proof fn turn_is_true<T: Ordered>(
+  values: [T],
+  reach: Int,
+  before: Int,
+  first: Int,
+  last: Int,
+  after: Int,
+  kind: Standing,
+) {
+  require reach >= 0, 0 <= before < first <= last < after < values.size
+  require is_turn_between(values, reach, before, after, values[first], kind)
+  require not noise(values, reach)[first], not noise(values, reach)[last]
+  claim none_is_beyond(values, first - reach, last + reach, values[first], kind)
+
+  if reach == 0 { return }
+  value = values[first]
+  no_rival_is_beyond(values, reach, before, after, value, kind)
+  turn_has_its_kind(values, reach, before, first, after, value, kind)
+  turn_has_its_kind(values, reach, before, last, after, value, kind)
+  extremes_bound_the_rest(values, reach, first, last, value, kind)
+  kind_means_none_is_beyond(values, reach, first, kind)
+  kind_means_none_is_beyond(values, reach, last, kind)
+}
+
+// The rest of these comments speak of a peak. A valley is the same upside down.
+
+// No high between a peak's neighbors is above it. The highest such would have been dropped, for a
+// rival further off. But that would have outdone the neighbor on its side too.
+proof fn no_rival_is_beyond<T: Ordered>(
+  values: [T],
+  reach: Int,
+  before: Int,
+  after: Int,
+  value: T,
+  kind: Standing,
+) {
+  require is_turn_between(values, reach, before, after, value, kind)
+
+  spec kinds = standings(values, reach)
+  claim every i in before..after + 1 { kinds[i] != kind or not is_beyond(values[i], value, kind) }
+
+  top = furthest(values, kinds.map(each => each == kind), before, after, kind)
+  if not is_beyond(values[top], value, kind) { return }
+  prove reach > 1 and is_outdone(values, kinds, top)
+  prove every rival in 0..values.size { not is_outdone_by(values, kinds, top, rival) } by {
+    prove rival < before or after < rival
+    neighbor = if rival < before { before } else { after }
+    prove is_outdone_by(values, kinds, neighbor, rival)
+    prove is_outdone(values, kinds, neighbor)
+  }
+}
+
+// A peak is a high. If it were a low, there would be a high on each side, or a neighbor would have
+// outdone it. Nothing between those is above the peak, and yet a low is next to something higher.
+proof fn turn_has_its_kind<T: Ordered>(
+  values: [T],
+  reach: Int,
+  before: Int,
+  at: Int,
+  after: Int,
+  value: T,
+  kind: Standing,
+) {
+  require reach > 0, is_turn_between(values, reach, before, after, value, kind)
+  require before < at < after, not noise(values, reach)[at]
+
+  spec kinds = standings(values, reach)
+  claim kinds[at] == kind
+
+  if kinds[at] == kind { return }
+  none_is_outdone_within_1(values)
+  prove not is_outdone(values, kinds, at)
+
+  // It was kept, so a high must stand between it and each of its lower neighbors.
+  prove not is_outdone_by(values, kinds, at, before) and not is_outdone_by(values, kinds, at, after)
+
+  no_rival_is_beyond(values, reach, before, after, value, kind)
+  kind_means_none_is_beyond(values, reach, at, kinds[at])
+
+  // The next value is higher, so there can't be a high on both sides.
+  prove is_beyond(values[at + 1], value, kind)
+  prove every from in before..at {
+    every to in at + 1..after + 1 { kinds[from] != kind or kinds[to] != kind }
+  } by {
+    extremes_bound_the_rest(values, reach, from, to, value, kind)
+  }
+}
+
+// From one high to another, nothing is above all the highs. The highest such would have something
+// higher within its reach, which would be within the reach of one of the two as well.
+proof fn extremes_bound_the_rest<T: Ordered>(
+  values: [T],
+  reach: Int,
+  from: Int,
+  to: Int,
+  value: T,
+  kind: Standing,
+) {
+  spec kinds = standings(values, reach)
+
+  require are_held(values), values.size > 1, reach > 0, value == value, kind is not :wiggle
+  require 0 <= from <= to < values.size, kinds[from] == kind, kinds[to] == kind
+  require every i in from..to + 1 { kinds[i] != kind or not is_beyond(values[i], value, kind) }
+
+  claim none_is_beyond(values, from, to, value, kind)
+
+  top = furthest(values, values.map(_ => true), from, to, kind)
+  kind_means_none_is_beyond(values, reach, from, kind)
+  kind_means_none_is_beyond(values, reach, to, kind)
+  kind_means_none_is_beyond(values, reach, top, kind)
+}
+
+// Neighbors differ, so no value is both a high and a low.
+proof fn kind_means_none_is_beyond<T: Ordered>(values: [T], reach: Int, at: Int, kind: Standing) {
+  require are_held(values), values.size > 1, reach > 0, 0 <= at < values.size, kind is not :wiggle
+  claim (standings(values, reach)[at] == kind)
+    == none_is_beyond(values, at - reach, at + reach, values[at], kind)
+}
+
+// The position of the highest value, among the first of a range and those in it that count.
+spec fn furthest<T: Ordered>(
+  values: [T],
+  counts: [Bool],
+  from: Int,
+  to: Int,
+  kind: Standing,
+) -> Int {
+  require is_ordered(values), counts.size == values.size, 0 <= from <= to < values.size
+  claim from <= result <= to and (result == from or counts[result])
+  claim every i in from..to + 1 {
+    not counts[i] or not is_beyond(values[i], values[result], kind)
+  }
+
+  if from == to { return from }
+  best = furthest(values, counts, from, to - 1, kind)
+  if counts[to] and is_beyond(values[to], values[best], kind) { to } else { best }
+}
+
+// A reach of 1 loses nothing by not looking for rows of highs or lows.
+pub proof fn none_is_outdone_within_1<T: Ordered>(values: [T]) {
+  claim if is_ordered(values) {
+    every at in 0..values.size { not is_outdone(values, standings(values, 1), at) }
+  }
+
+  if not is_ordered(values) { return }
+  prove every at in 0..values.size {
+    every rival in 0..values.size { not is_outdone_by(values, standings(values, 1), at, rival) }
+  } by {
+    row_is_level(values, min(at, rival), max(at, rival))
+  }
+}
+
+// With a reach of 1, the values can't rise again after a high without passing a low, nor fall after
+// a low without passing a high.
+proof fn row_is_level<T: Ordered>(values: [T], from: Int, to: Int) {
+  require is_ordered(values), 0 <= from <= to < values.size
+
+  spec kinds = standings(values, 1)
+  spec kind = kinds[from]
+  claim if is_a_row(kinds, from, to + 1, kind) {
+    not is_beyond(values[to], values[from], kind)
+      and (to + 1 == values.size or not is_beyond(values[to + 1], values[to], kind))
+      and (kinds[to] != kind or not is_beyond(values[from], values[to], kind))
+  }
+
+  if from < to { row_is_level(values, from, to - 1) }
 }

@@ -1,47 +1,193 @@
-// Laws about paces, worded from the caller's side.
+// The law that a strictly increasing transformation changes no result, with no pace and then at
+// one.
 //
 // These laws are never compiled, and are proved for the types that proved.stet names. The running
 // code mustn't import them, or an importer's release might have to prove them again.
 
+import ../definitions/guarantees {
+  accepts_relative, all_are_right, belongs_before, is_strictest, none_is_missed,
+}
 import ../definitions/pace_rules {
   are_inside, gaps, heights, joined, known, mid_legs, noise, one_each, points_of, standings,
   without,
 }
-import ../definitions/rules { is_ordered }
-import ../lemmas/reduction { all_are_known, points_are_in_order }
+import ../definitions/rules { is_ordered, same_directions, same_order }
+import ../direction_index { Place }
+import ../lemmas/reduction { points_are_in_order }
 import ../pace { Pace, Point, for_examples }
-import ../updown { PacedIndex, RelativeMode }
-import ./searches { is_transformed, transforming_changes_nothing }
+import ../updown { Index, Mode, Occurrence, PacedIndex, RelativeMode }
 
-// Held points are the runs of equal values. They cover the sequence, and neighbors differ.
-pub proof fn held_points_are_runs<T: Ordered>(values: [T]) {
-  claim if is_ordered(values) {
-    are_runs(points_of(values, Pace.held()), values, values.size)
-  }
-
-  all_are_known(values)
-  if is_ordered(values) { runs_so_far(values, values.size) }
-}
-
-spec fn are_runs<T: Ordered>(points: [Point], values: [T], size: Int) -> Bool {
-  if points.size == 0 { return size == 0 }
-  are_inside(points, values)
-    and points[0].first == 0
-    and points[points.size - 1].last == size - 1
-    and (every point in points {
-      every at in point.first..point.last + 1 { values[at] == values[point.first] }
-    })
-    and every i in 1..points.size {
-      points[i].first == points[i - 1].last + 1
-        and values[points[i].first] != values[points[i - 1].first]
+// One list is a strictly increasing transformation of the other, and neither has a NaN. This holds
+// both ways round.
+pub spec fn is_transformed<T: Ordered, U: Ordered>(before: [T], after: [U]) -> Bool {
+  is_ordered(before)
+    and is_ordered(after)
+    and after.size == before.size
+    and every i in 0..before.size {
+      every j in 0..before.size { (after[i] < after[j]) == (before[i] < before[j]) }
     }
 }
 
-proof fn runs_so_far<T: Ordered>(values: [T], size: Int) {
-  require is_ordered(values), 0 <= size <= values.size
-  claim are_runs(joined(values, one_each(values)[..size]), values, size)
+// Transforming the sequences, the example or both gives the very same list. Each may be transformed
+// in its own way, and even into another type.
+pub proof fn transforming_changes_nothing<T: Ordered + Owned, U: Ordered + Owned>(
+  index: Index<T>,
+  example: [T],
+  other_index: Index<U>,
+  other_example: [U],
+  mode: RelativeMode,
+  allow_outlier: Bool,
+) {
+  spec applies = not example.is_empty()
+    and is_transformed(example, other_example)
+    and are_transformed(index.sequences, other_index.sequences)
+  claim if applies {
+    index.find(example, mode, allow_outlier) == other_index.find(other_example, mode, allow_outlier)
+  }
 
-  if size > 0 { runs_so_far(values, size - 1) }
+  if not applies { return }
+  before = index.find(example, mode, allow_outlier)
+  after = other_index.find(other_example, mode, allow_outlier)
+  none_is_lost(
+    before, index.sequences, example, after, other_index.sequences, other_example, mode,
+    allow_outlier,
+  )
+  none_is_lost(
+    after, other_index.sequences, other_example, before, index.sequences, example, mode,
+    allow_outlier,
+  )
+  same_members_sorted(before, after, (a, b) => belongs_before(a, b))
+}
+
+pub spec fn are_transformed<T: Ordered, U: Ordered>(before: [List<T>], after: [List<U>]) -> Bool {
+  after.size == before.size and every at, values in before { is_transformed(values, after[at]) }
+}
+
+// Each occurrence in one search is in the other, with the same mode and outlier.
+proof fn none_is_lost<T: Ordered, U: Ordered>(
+  before: [Occurrence],
+  sequences: [List<T>],
+  example: [T],
+  after: [Occurrence],
+  other_sequences: [List<U>],
+  other_example: [U],
+  loosest: Mode,
+  allow_outlier: Bool,
+) {
+  require is_transformed(example, other_example), are_transformed(sequences, other_sequences)
+  require all_are_right(
+    before,
+    sequences,
+    example.size,
+    allow_outlier,
+    (stretch, mode, left_out) => accepts_relative(example, loosest, stretch, mode, left_out),
+  )
+  require all_are_right(
+    after,
+    other_sequences,
+    other_example.size,
+    allow_outlier,
+    (stretch, mode, left_out) => accepts_relative(other_example, loosest, stretch, mode, left_out),
+  )
+  require none_is_missed(
+    after,
+    other_sequences,
+    other_example.size,
+    allow_outlier,
+    (stretch, mode, left_out) => accepts_relative(other_example, loosest, stretch, mode, left_out),
+  )
+  claim every each in before { after.has(each) }
+
+  prove every each in before { after.has(each) } by {
+    size = example.size
+    stretch = sequences[each.sequence][each.start..each.start + size]
+    other_stretch = other_sequences[each.sequence][each.start..each.start + size]
+    same_matches(example, stretch, other_example, other_stretch)
+    place = Place { sequence: each.sequence, start: each.start }
+    prove accepts_relative(
+      other_example,
+      loosest,
+      other_sequences[place.sequence][place.start..place.start + size],
+      each.mode,
+      each.outlier?.offset,
+    )
+
+    prove every other in after {
+      if other.sequence == each.sequence and other.start == each.start { other == each }
+    } by {
+      one_description(
+        each, other, example, stretch, other_example, other_stretch, loosest, allow_outlier,
+      )
+    }
+  }
+}
+
+proof fn same_matches<T: Ordered, U: Ordered>(
+  example: [T],
+  stretch: [T],
+  other_example: [U],
+  other_stretch: [U],
+) {
+  require stretch.size == example.size
+  require is_transformed(example, other_example), is_transformed(stretch, other_stretch)
+  claim every left_out: Size? {
+    same_order(example, stretch, left_out) == same_order(other_example, other_stretch, left_out)
+  }
+
+  claim every left_out: Size? {
+    same_directions(example, stretch, left_out)
+      == same_directions(other_example, other_stretch, left_out)
+  }
+}
+
+proof fn one_description<T: Ordered, U: Ordered>(
+  a: Occurrence,
+  b: Occurrence,
+  example: [T],
+  stretch: [T],
+  other_example: [U],
+  other_stretch: [U],
+  loosest: Mode,
+  allow_outlier: Bool,
+) {
+  require stretch.size == example.size
+  require is_transformed(example, other_example), is_transformed(stretch, other_stretch)
+  require is_strictest(
+    a.mode,
+    a.outlier,
+    example.size,
+    allow_outlier,
+    (mode, left_out) => accepts_relative(example, loosest, stretch, mode, left_out),
+  )
+  require is_strictest(
+    b.mode,
+    b.outlier,
+    other_example.size,
+    allow_outlier,
+    (mode, left_out) => accepts_relative(other_example, loosest, other_stretch, mode, left_out),
+  )
+  claim a.mode == b.mode and a.outlier == b.outlier
+
+  same_matches(example, stretch, other_example, other_stretch)
+  prove every mode: Mode {
+    every left_out: Size? {
+      accepts_relative(example, loosest, stretch, mode, left_out)
+        == accepts_relative(other_example, loosest, other_stretch, mode, left_out)
+    }
+  }
+
+  prove accepts_relative(example, loosest, stretch, a.mode, a.outlier?.offset)
+  prove accepts_relative(example, loosest, stretch, b.mode, b.outlier?.offset)
+  prove a.mode == b.mode
+  if a.outlier is some(one) and b.outlier is some(other) {
+    prove if one.other_offset is some(offset) {
+      accepts_relative(example, loosest, stretch, a.mode, offset)
+    }
+
+    prove if other.other_offset is some(offset) {
+      accepts_relative(example, loosest, stretch, a.mode, offset)
+    }
+  }
 }
 
 // At any pace and reach, transforming the sequences, the example or both gives the very same list.

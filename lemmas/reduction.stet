@@ -73,6 +73,37 @@ pub proof fn dropping_keeps_order<T: Ordered>(values: [T], points: [Point], is_d
   }
 }
 
+// Held points are the runs of equal values. They cover the sequence, and neighbors differ.
+pub proof fn held_points_are_runs<T: Ordered>(values: [T]) {
+  claim if is_ordered(values) {
+    are_runs(points_of(values, Pace.held()), values, values.size)
+  }
+
+  all_are_known(values)
+  if is_ordered(values) { runs_so_far(values, values.size) }
+}
+
+spec fn are_runs<T: Ordered>(points: [Point], values: [T], size: Int) -> Bool {
+  if points.size == 0 { return size == 0 }
+  are_inside(points, values)
+    and points[0].first == 0
+    and points[points.size - 1].last == size - 1
+    and (every point in points {
+      every at in point.first..point.last + 1 { values[at] == values[point.first] }
+    })
+    and every i in 1..points.size {
+      points[i].first == points[i - 1].last + 1
+        and values[points[i].first] != values[points[i - 1].first]
+    }
+}
+
+proof fn runs_so_far<T: Ordered>(values: [T], size: Int) {
+  require is_ordered(values), 0 <= size <= values.size
+  claim are_runs(joined(values, one_each(values)[..size]), values, size)
+
+  if size > 0 { runs_so_far(values, size - 1) }
+}
+
 // Only a NaN is missing.
 pub proof fn all_are_known<T: Ordered>(values: [T]) {
   claim if is_ordered(values) { known(values) == one_each(values) }
