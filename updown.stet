@@ -9,11 +9,11 @@ import ./definitions/guarantees {
   accepts_integers, accepts_relative, all_are_right, is_first_unordered_in, is_ranked, is_strictest,
   is_wrong_with, none_is_missed, none_is_repeated,
 }
-import ./definitions/pace_rules { heights, points_of }
+import ./definitions/pace_rules { are_apart, are_in_order, heights, points_of }
 import ./definitions/rules { is_ordered, is_promising, same_directions }
 import ./direction_index { DirectionIndex, Place, candidate_is_promising, match_is_a_candidate }
 import ./integer
-import ./lemmas/reduction { are_apart, are_in_order, points_are_in_order, some_point_is_left }
+import ./lemmas/reduction { points_are_in_order, some_point_is_left }
 import ./matching { Fit, Pattern }
 import ./pace { Point, for_examples, reduce, values_at }
 import ./wiggles

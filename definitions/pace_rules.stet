@@ -3,6 +3,7 @@
 
 import ../pace { Pace, Point }
 import ../wiggles { Standing }
+import ./rules { is_ordered }
 
 // T isn't Exact here, or an importer couldn't prove that its frozen values are fit to be compared.
 pub spec fn points_of<T: Ordered>(values: [T], pace: Pace) -> [Point] {
@@ -125,4 +126,24 @@ spec fn is_mid_leg<T: Exact + Ordered>(values: [T], at: Int) -> Bool {
 
 pub spec fn are_inside<T: Exact>(points: [Point], values: [T]) -> Bool {
   every point in points { point.first < values.size and point.last < values.size }
+}
+
+// Points follow one another without overlapping.
+pub spec fn are_apart(points: [Point]) -> Bool {
+  every i in 0..points.size {
+    points[i].first <= points[i].last and every j in 0..i { points[j].last < points[i].first }
+  }
+}
+
+// They do so inside the sequence, and each has its value at both of its ends. A NaN equals nothing,
+// so neither end is a missing value.
+pub spec fn are_in_order<T: Ordered>(points: [Point], values: [T]) -> Bool {
+  are_apart(points)
+    and are_inside(points, values)
+    and every point in points { values[point.first] == values[point.last] }
+}
+
+// These are the values of held points.
+pub spec fn are_held<T: Ordered>(values: [T]) -> Bool {
+  is_ordered(values) and every i in 1..values.size { values[i - 1] != values[i] }
 }

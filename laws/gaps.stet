@@ -4,9 +4,10 @@
 // code mustn't import them, or an importer's release might have to prove them again.
 
 import ../definitions/rules { is_ordered }
+import ../lemmas/joining { merged }
 import ../pace { Pace }
 import ../updown { PacedIndex, PacedOccurrence, RelativeMode }
-import ./outlines { known_values, merged, outline, outline_is_of_merged }
+import ./outlines { known_values, outline, outline_is_of_merged }
 import ./transformations { transforming_changes_nothing }
 
 // A search finds the same points as it would if the gaps had been filled in by hand, with the same

@@ -5,11 +5,12 @@
 // code mustn't import them, or an importer's release might have to prove them again.
 
 import ../definitions/pace_rules {
-  are_inside, gaps, heights, joined, known, mid_legs, noise, one_each, points_of, without,
+  gaps, heights, joined, known, mid_legs, noise, one_each, points_of, without,
 }
 import ../definitions/rules { is_ordered }
-import ../lemmas/reduction { none_is_dropped }
-import ../pace { Pace, Point }
+import ../lemmas/dropping { dropping_drops_heights, none_is_dropped }
+import ../lemmas/joining { joining_merges, merged, merging_twice }
+import ../pace { Pace }
 
 pub spec fn outline<T: Ordered>(values: [T], pace: Pace) -> [T] {
   heights(values, points_of(values, pace))
@@ -50,15 +51,6 @@ pub spec fn known_values<T: Exact + Ordered>(values: [T]) -> [T] {
   if value == value { before + [value] } else { before }
 }
 
-// Keeps the first of each run of equal values.
-pub spec fn merged<T: Exact + Ordered>(values: [T]) -> [T] {
-  claim (result.size == 0) == (values.size == 0)
-
-  value = values.last() else return []
-  before = merged(values[..values.size - 1])
-  if before.last() is some(run) and run == value { before } else { before + [value] }
-}
-
 proof fn repeat_is_merged<T: Ordered>(values: [T], longer: [T], at: Int) {
   require has_one_more(longer, values, at), longer[at + 1] == longer[at]
   claim identical(merged(longer), merged(values))
@@ -86,27 +78,6 @@ pub proof fn outline_is_of_merged<T: Ordered>(values: [T], pace: Pace) {
 }
 
 spec fn turns<T: Exact + Ordered>(values: [T]) -> [T] { without(values, mid_legs(values)) }
-
-proof fn joining_merges<T: Ordered>(values: [T], points: [Point]) {
-  require are_inside(points, values)
-  claim identical(heights(values, joined(values, points)), merged(heights(values, points)))
-
-  end = points.size - 1
-  if end < 0 { return }
-  joining_merges(values, points[..end])
-}
-
-proof fn dropping_drops_heights<T: Ordered>(values: [T], points: [Point], is_dropped: [Bool]) {
-  require are_inside(points, values), is_dropped.size == points.size
-  claim identical(
-    heights(values, without(points, is_dropped)),
-    without(heights(values, points), is_dropped),
-  )
-
-  end = points.size - 1
-  if end < 0 { return }
-  dropping_drops_heights(values, points[..end], is_dropped[..end])
-}
 
 // At turns with a reach of 0, a value may be inserted between a lower neighbor and a higher one.
 // Either sequence may have gaps anywhere.
@@ -137,12 +108,6 @@ proof fn outline_is_turns<T: Ordered>(values: [T]) {
   outline_is_of_merged(values, Pace.turns(reach: 0))
   none_is_dropped(runs, noise(runs, 0))
   merging_twice(known_values(values))
-}
-
-proof fn merging_twice<T: Exact + Ordered>(values: [T]) {
-  claim identical(merged(merged(values)), merged(values))
-
-  if values.size > 0 { merging_twice(values[..values.size - 1]) }
 }
 
 // Two lists have the same turns and the same last step, so any more values affect them alike.

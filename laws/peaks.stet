@@ -5,11 +5,13 @@
 // code mustn't import them, or an importer's release might have to prove them again.
 
 import ../definitions/pace_rules {
-  heights, is_a_row, is_beyond, is_outdone, is_outdone_by, joined, known, mid_legs, noise,
+  are_held, heights, is_a_row, is_beyond, is_outdone, is_outdone_by, joined, known, mid_legs, noise,
   points_of, standings, without,
 }
 import ../definitions/rules { is_ordered }
-import ../lemmas/reduction { are_in_order, dropping_keeps_order, held_are_in_order }
+import ../lemmas/dropping { dropping_keeps_order, dropping_keeps_positions, kept_positions }
+import ../lemmas/joining { joined_are_held, run_starts, runs_are_joined }
+import ../lemmas/reduction { held_are_in_order }
 import ../pace { Pace, Point }
 import ../wiggles { Reach, Standing }
 
@@ -76,14 +78,6 @@ pub proof fn no_turn_is_false<T: Ordered>(values: [T], reach: Reach, at: Int) {
   prove none_is_beyond(runs, first - reach, last + reach, value, kind)
 }
 
-proof fn joined_are_held<T: Ordered>(values: [T], points: [Point]) {
-  require every point in points { point.first < values.size and point.last < values.size }
-  require every point in points { values[point.first] == values[point.first] }
-  claim are_held(heights(values, joined(values, points)))
-
-  if points.size > 0 { joined_are_held(values, points[..points.size - 1]) }
-}
-
 // From one turn to the next, each step goes the same way.
 proof fn leg_goes_one_way<T: Ordered>(values: [T], from: Int, to: Int) {
   require are_held(values), 0 <= from < to < values.size
@@ -91,35 +85,6 @@ proof fn leg_goes_one_way<T: Ordered>(values: [T], from: Int, to: Int) {
   claim (values[from] < values[to]) == (values[to - 1] < values[to]) and values[from] != values[to]
 
   if from + 1 < to { leg_goes_one_way(values, from, to - 1) }
-}
-
-// Where each item that isn't dropped was before.
-spec fn kept_positions(is_dropped: [Bool]) -> [Int] {
-  claim every at in result { 0 <= at < is_dropped.size and not is_dropped[at] }
-  claim every i in 0..result.size {
-    every j in 0..i { result[j] < result[i] }
-  }
-
-  claim every i in 0..result.size {
-    next = if i + 1 < result.size { result[i + 1] } else { is_dropped.size }
-    every at in result[i] + 1..next { is_dropped[at] }
-  }
-
-  if is_dropped.size == 0 { return [] }
-  end = is_dropped.size - 1
-  before = kept_positions(is_dropped[..end])
-  if is_dropped[end] { before } else { before + [end] }
-}
-
-proof fn dropping_keeps_positions(points: [Point], is_dropped: [Bool]) {
-  require is_dropped.size == points.size
-
-  spec kept = without(points, is_dropped)
-  spec positions = kept_positions(is_dropped)
-  claim kept.size == positions.size and every i in 0..kept.size { kept[i] == points[positions[i]] }
-
-  end = points.size - 1
-  if end >= 0 { dropping_keeps_positions(points[..end], is_dropped[..end]) }
 }
 
 proof fn only_noise_is_between<T: Ordered>(
@@ -139,42 +104,7 @@ proof fn only_noise_is_between<T: Ordered>(
   if from + 1 < to { only_noise_is_between(values, is_noise, from, to - 1, value) }
 }
 
-// Where each run of points with equal values starts, and then where the last one ends.
-spec fn run_starts<T: Ordered>(values: [T], points: [Point]) -> [Int] {
-  require every point in points { point.first < values.size and point.last < values.size }
-  claim result.size == joined(values, points).size + 1 and result[result.size - 1] == points.size
-
-  point = points.last() else return [0]
-  earlier = points[..points.size - 1]
-  starts = run_starts(values, earlier)
-  if joined(values, earlier).last() is some(run) and values[run.first] == values[point.first] {
-    starts[..starts.size - 1] + [points.size]
-  } else {
-    starts + [points.size]
-  }
-}
-
-proof fn runs_are_joined<T: Ordered>(values: [T], points: [Point], at: Int) {
-  require are_in_order(points, values), 0 <= at < joined(values, points).size
-
-  spec run = joined(values, points)[at]
-  spec from = run_starts(values, points)[at]
-  spec to = run_starts(values, points)[at + 1]
-  claim 0 <= from < to <= points.size
-    and run.first == points[from].first
-    and run.last == points[to - 1].last
-    and every i in from..to { values[points[i].first] == values[run.first] }
-
-  earlier = points[..points.size - 1]
-  if at < joined(values, earlier).size { runs_are_joined(values, earlier, at) }
-}
-
 // The rest of this file is the reason, which is about the values of held points alone.
-
-// These are the values of held points.
-spec fn are_held<T: Ordered>(values: [T]) -> Bool {
-  is_ordered(values) and every i in 1..values.size { values[i - 1] != values[i] }
-}
 
 // Nothing in the range is above the given value, for a high, or below it, for a low.
 spec fn none_is_beyond<T: Ordered>(

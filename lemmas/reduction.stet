@@ -2,25 +2,13 @@
 // code's proofs cite it, so it mustn't import anything from laws/.
 
 import ../definitions/pace_rules {
-  are_inside, gaps, heights, joined, known, mid_legs, noise, one_each, points_of, without,
+  are_in_order, are_inside, gaps, heights, joined, known, mid_legs, noise, one_each, points_of,
+  without,
 }
 import ../definitions/rules { is_ordered }
 import ../pace { Pace, Point }
-
-// Points follow one another without overlapping.
-pub spec fn are_apart(points: [Point]) -> Bool {
-  every i in 0..points.size {
-    points[i].first <= points[i].last and every j in 0..i { points[j].last < points[i].first }
-  }
-}
-
-// They do so inside the sequence, and each has its value at both of its ends. A NaN equals nothing,
-// so neither end is a missing value.
-pub spec fn are_in_order<T: Ordered>(points: [Point], values: [T]) -> Bool {
-  are_apart(points)
-    and are_inside(points, values)
-    and every point in points { values[point.first] == values[point.last] }
-}
+import ./dropping { dropping_keeps_order, none_is_dropped }
+import ./joining { joining_keeps_order }
 
 pub proof fn points_are_in_order<T: Ordered>(values: [T], pace: Pace) {
   claim are_in_order(points_of(values, pace), values)
@@ -50,27 +38,6 @@ proof fn known_are_in_order<T: Ordered>(values: [T], size: Int) {
   claim points.size > 0 or every at in 0..size { values[at] != values[at] }
 
   if size > 0 { known_are_in_order(values, size - 1) }
-}
-
-proof fn joining_keeps_order<T: Ordered>(values: [T], points: [Point]) {
-  require are_in_order(points, values)
-
-  spec runs = joined(values, points)
-  claim are_in_order(runs, values)
-  claim (runs.size == 0) == (points.size == 0)
-  claim points.size == 0 or runs[runs.size - 1].last == points[points.size - 1].last
-
-  if points.size > 0 { joining_keeps_order(values, points[..points.size - 1]) }
-}
-
-pub proof fn dropping_keeps_order<T: Ordered>(values: [T], points: [Point], is_dropped: [Bool]) {
-  require are_in_order(points, values), is_dropped.size == points.size
-  claim are_in_order(without(points, is_dropped), values)
-
-  end = points.size - 1
-  if end >= 0 {
-    dropping_keeps_order(values, points[..end], is_dropped[..end])
-  }
 }
 
 // Held points are the runs of equal values. They cover the sequence, and neighbors differ.
@@ -110,14 +77,6 @@ pub proof fn all_are_known<T: Ordered>(values: [T]) {
 
   // With no gaps, there's nothing to drop.
   if is_ordered(values) { none_is_dropped(one_each(values), gaps(values)) }
-}
-
-pub proof fn none_is_dropped<T: Exact>(values: [T], is_dropped: [Bool]) {
-  require is_dropped.size == values.size, every flag in is_dropped { not flag }
-  claim identical(without(values, is_dropped), values)
-
-  end = values.size - 1
-  if end >= 0 { none_is_dropped(values[..end], is_dropped[..end]) }
 }
 
 // With a reach of 0, a sequence that has a known value has a point. So no example is reduced to
