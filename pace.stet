@@ -7,7 +7,9 @@ import ./definitions/rules { is_ordered }
 import ./direction { is_turn }
 import ./lemmas/reduction { all_are_known, held_are_in_order }
 import ./noise { find_noise }
-import ./wiggles { Reach }
+
+// How many held points to look at on each side of one, to tell whether it's a wiggle.
+pub type Reach = Int where it >= 0
 
 // How to reduce a sequence. It's plain data, so that a result which holds one can be printed or
 // saved.

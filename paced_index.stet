@@ -7,7 +7,7 @@ part of updown
 pub type Pace = pace.Pace
 
 // How long a wiggle to ignore. It's any Int from 0 up.
-pub type Reach = wiggles.Reach
+pub type Reach = pace.Reach
 
 // Some consecutive points of one sequence. It's a type of its own because one more field in
 // Occurrence would break the callers who build that or take it apart, and cost them memory.

@@ -16,7 +16,6 @@ import ./integer
 import ./lemmas/reduction { points_are_in_order, some_point_is_left }
 import ./matching { Fit, Pattern }
 import ./pace { Point, for_examples, reduce, values_at }
-import ./wiggles
 
 // From the loosest to the strictest. A stretch that matches in one mode matches in those before it.
 pub type Mode =

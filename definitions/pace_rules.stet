@@ -2,7 +2,7 @@
 // which are never compiled.
 
 import ../pace { Pace, Point }
-import ../wiggles { Standing }
+import ../standing { Standing }
 import ./rules { is_ordered }
 
 // T isn't Exact here, or an importer couldn't prove that its frozen values are fit to be compared.
@@ -63,50 +63,50 @@ pub spec fn without<T: Exact>(items: [T], is_dropped: [Bool]) -> [T] {
 
 // The wiggles, and what's outdone. laws/peaks.stet shows that nothing is outdone with a reach of 1.
 pub spec fn noise<T: Exact + Ordered>(values: [T], reach: Int) -> [Bool] {
-  kinds = standings(values, reach)
+  standings = standings_of(values, reach)
   range_list(0, values.size)
-    .map(at => kinds[at] is :wiggle or (reach > 1 and is_outdone(values, kinds, at)))
+    .map(at => standings[at] is :wiggle or (reach > 1 and is_outdone(values, standings, at)))
 }
 
 // Some rival outdoes it, and it isn't the first or the last of those that aren't wiggles.
-pub spec fn is_outdone<T: Exact + Ordered>(values: [T], kinds: [Standing], at: Int) -> Bool {
-  0 <= at < values.size == kinds.size
-    and (any rival in 0..values.size { is_outdone_by(values, kinds, at, rival) })
-    and (any i in 0..at { kinds[i] is not :wiggle })
-    and any i in at + 1..values.size { kinds[i] is not :wiggle }
+pub spec fn is_outdone<T: Exact + Ordered>(values: [T], standings: [Standing], at: Int) -> Bool {
+  0 <= at < values.size == standings.size
+    and (any rival in 0..values.size { is_outdone_by(values, standings, at, rival) })
+    and (any i in 0..at { standings[i] is not :wiggle })
+    and any i in at + 1..values.size { standings[i] is not :wiggle }
 }
 
 // Both are highs with no low between them, and the rival is higher. Or the same goes for lows.
 pub spec fn is_outdone_by<T: Exact + Ordered>(
   values: [T],
-  kinds: [Standing],
+  standings: [Standing],
   at: Int,
   rival: Int,
 ) -> Bool {
-  require 0 <= at < values.size, 0 <= rival < values.size, kinds.size == values.size
+  require 0 <= at < values.size, 0 <= rival < values.size, standings.size == values.size
 
-  kinds[rival] == kinds[at]
-    and is_a_row(kinds, min(at, rival), max(at, rival) + 1, kinds[at])
-    and is_beyond(values[rival], values[at], kinds[at])
+  standings[rival] == standings[at]
+    and is_a_row(standings, min(at, rival), max(at, rival) + 1, standings[at])
+    and is_beyond(values[rival], values[at], standings[at])
 }
 
-// Apart from wiggles, there's just the one kind in this range.
-pub spec fn is_a_row(kinds: [Standing], from: Int, to: Int, kind: Standing) -> Bool {
-  require 0 <= from, to <= kinds.size
+// Apart from wiggles, there's just the one standing in this range.
+pub spec fn is_a_row(standings: [Standing], from: Int, to: Int, standing: Standing) -> Bool {
+  require 0 <= from, to <= standings.size
 
-  every i in from..to { kinds[i] is :wiggle or kinds[i] == kind }
+  every i in from..to { standings[i] is :wiggle or standings[i] == standing }
 }
 
 // The rival is higher than a high, or lower than a low.
-pub spec fn is_beyond<T: Exact + Ordered>(rival: T, value: T, kind: Standing) -> Bool {
-  (kind is :high and value < rival) or (kind is :low and rival < value)
+pub spec fn is_beyond<T: Exact + Ordered>(rival: T, value: T, standing: Standing) -> Bool {
+  (standing is :high and value < rival) or (standing is :low and rival < value)
 }
 
-pub spec fn standings<T: Exact + Ordered>(values: [T], reach: Int) -> [Standing] {
-  range_list(0, values.size).map(at => standing_of(values, at, reach))
+pub spec fn standings_of<T: Exact + Ordered>(values: [T], reach: Int) -> [Standing] {
+  range_list(0, values.size).map(at => standing_at(values, at, reach))
 }
 
-spec fn standing_of<T: Exact + Ordered>(values: [T], at: Int, reach: Int) -> Standing {
+spec fn standing_at<T: Exact + Ordered>(values: [T], at: Int, reach: Int) -> Standing {
   if not 0 <= at < values.size { return :wiggle }
   has_higher = any i in 0..values.size { (i - at).abs() <= reach and values[at] < values[i] }
   has_lower = any i in 0..values.size { (i - at).abs() <= reach and values[i] < values[at] }

@@ -6,14 +6,14 @@
 
 import ../definitions/pace_rules {
   are_held, heights, is_a_row, is_beyond, is_outdone, is_outdone_by, joined, known, mid_legs, noise,
-  points_of, standings, without,
+  points_of, standings_of, without,
 }
 import ../definitions/rules { is_ordered }
 import ../lemmas/dropping { dropping_keeps_order, dropping_keeps_positions, kept_positions }
 import ../lemmas/joining { joined_are_held, run_starts, runs_are_joined }
 import ../lemmas/reduction { held_are_in_order }
-import ../pace { Pace, Point }
-import ../wiggles { Reach, Standing }
+import ../pace { Pace, Point, Reach }
+import ../standing { Standing }
 
 // Apart from the first and the last, a point that the values rise to has nothing higher within its
 // reach, and one that they fall to has nothing lower. It may be joined from several held points.
@@ -51,13 +51,14 @@ pub proof fn no_turn_is_false<T: Ordered>(values: [T], reach: Reach, at: Int) {
 
   // Before the mid-legs were dropped, the point was already beyond both of its neighbors.
   outline = heights(values, left)
-  kind: Standing = if previous < value { :high } else { :low }
+  standing: Standing = if previous < value { :high } else { :low }
   turns = kept_positions(mid_legs(outline))
   dropping_keeps_positions(left, mid_legs(outline))
   turn = turns[at]
   leg_goes_one_way(outline, turns[at - 1], turn)
   prove 0 < turn < left.size - 1 and points[at] == left[turn]
-  prove is_beyond(value, outline[turn - 1], kind) and is_beyond(value, outline[turn + 1], kind)
+  prove is_beyond(value, outline[turn - 1], standing)
+    and is_beyond(value, outline[turn + 1], standing)
 
   // It was joined from a run of the points that weren't noise.
   starts = run_starts(values, kept)
@@ -72,10 +73,10 @@ pub proof fn no_turn_is_false<T: Ordered>(values: [T], reach: Reach, at: Int) {
   prove every i in from..to { runs[sources[i]] == value }
   only_noise_is_between(runs, is_noise, from - 1, to, value)
   (before, first, last, after) = (sources[from - 1], sources[from], sources[to - 1], sources[to])
-  prove is_beyond(value, runs[before], kind) and is_beyond(value, runs[after], kind)
-  turn_is_true(runs, reach, before, first, last, after, kind)
+  prove is_beyond(value, runs[before], standing) and is_beyond(value, runs[after], standing)
+  turn_is_true(runs, reach, before, first, last, after, standing)
   prove points[at] == Point { first: held[first].first, last: held[last].last }
-  prove none_is_beyond(runs, first - reach, last + reach, value, kind)
+  prove none_is_beyond(runs, first - reach, last + reach, value, standing)
 }
 
 // From one turn to the next, each step goes the same way.
@@ -112,10 +113,10 @@ spec fn none_is_beyond<T: Ordered>(
   from: Int,
   to: Int,
   value: T,
-  kind: Standing,
+  standing: Standing,
 ) -> Bool {
   every i in 0..values.size {
-    if from <= i <= to { not is_beyond(values[i], value, kind) }
+    if from <= i <= to { not is_beyond(values[i], value, standing) }
   }
 }
 
@@ -127,15 +128,15 @@ spec fn is_turn_between<T: Ordered>(
   before: Int,
   after: Int,
   value: T,
-  kind: Standing,
+  standing: Standing,
 ) -> Bool {
   is_noise = noise(values, reach)
   are_held(values)
     and 0 <= before < after < values.size
     and not is_noise[before]
     and not is_noise[after]
-    and is_beyond(value, values[before], kind)
-    and is_beyond(value, values[after], kind)
+    and is_beyond(value, values[before], standing)
+    and is_beyond(value, values[after], standing)
     and every i in before + 1..after { is_noise[i] or values[i] == value }
 }
 
@@ -147,21 +148,21 @@ proof fn turn_is_true<T: Ordered>(
   first: Int,
   last: Int,
   after: Int,
-  kind: Standing,
+  standing: Standing,
 ) {
   require reach >= 0, 0 <= before < first <= last < after < values.size
-  require is_turn_between(values, reach, before, after, values[first], kind)
+  require is_turn_between(values, reach, before, after, values[first], standing)
   require not noise(values, reach)[first], not noise(values, reach)[last]
-  claim none_is_beyond(values, first - reach, last + reach, values[first], kind)
+  claim none_is_beyond(values, first - reach, last + reach, values[first], standing)
 
   if reach == 0 { return }
   value = values[first]
-  no_rival_is_beyond(values, reach, before, after, value, kind)
-  turn_has_its_kind(values, reach, before, first, after, value, kind)
-  turn_has_its_kind(values, reach, before, last, after, value, kind)
-  extremes_bound_the_rest(values, reach, first, last, value, kind)
-  kind_means_none_is_beyond(values, reach, first, kind)
-  kind_means_none_is_beyond(values, reach, last, kind)
+  no_rival_is_beyond(values, reach, before, after, value, standing)
+  turn_has_its_standing(values, reach, before, first, after, value, standing)
+  turn_has_its_standing(values, reach, before, last, after, value, standing)
+  extremes_bound_the_rest(values, reach, first, last, value, standing)
+  standing_means_none_is_beyond(values, reach, first, standing)
+  standing_means_none_is_beyond(values, reach, last, standing)
 }
 
 // The rest of these comments speak of a peak. A valley is the same upside down.
@@ -174,57 +175,60 @@ proof fn no_rival_is_beyond<T: Ordered>(
   before: Int,
   after: Int,
   value: T,
-  kind: Standing,
+  standing: Standing,
 ) {
-  require is_turn_between(values, reach, before, after, value, kind)
+  require is_turn_between(values, reach, before, after, value, standing)
 
-  spec kinds = standings(values, reach)
-  claim every i in before..after + 1 { kinds[i] != kind or not is_beyond(values[i], value, kind) }
+  spec standings = standings_of(values, reach)
+  claim every i in before..after + 1 {
+    standings[i] != standing or not is_beyond(values[i], value, standing)
+  }
 
-  top = furthest(values, kinds.map(each => each == kind), before, after, kind)
-  if not is_beyond(values[top], value, kind) { return }
-  prove reach > 1 and is_outdone(values, kinds, top)
-  prove every rival in 0..values.size { not is_outdone_by(values, kinds, top, rival) } by {
+  top = furthest(values, standings.map(each => each == standing), before, after, standing)
+  if not is_beyond(values[top], value, standing) { return }
+  prove reach > 1 and is_outdone(values, standings, top)
+  prove every rival in 0..values.size { not is_outdone_by(values, standings, top, rival) } by {
     prove rival < before or after < rival
     neighbor = if rival < before { before } else { after }
-    prove is_outdone_by(values, kinds, neighbor, rival)
-    prove is_outdone(values, kinds, neighbor)
+    prove is_outdone_by(values, standings, neighbor, rival)
+    prove is_outdone(values, standings, neighbor)
   }
 }
 
 // A peak is a high. If it were a low, there would be a high on each side, or a neighbor would have
 // outdone it. Nothing between those is above the peak, and yet a low is next to something higher.
-proof fn turn_has_its_kind<T: Ordered>(
+proof fn turn_has_its_standing<T: Ordered>(
   values: [T],
   reach: Int,
   before: Int,
   at: Int,
   after: Int,
   value: T,
-  kind: Standing,
+  standing: Standing,
 ) {
-  require reach > 0, is_turn_between(values, reach, before, after, value, kind)
+  require reach > 0, is_turn_between(values, reach, before, after, value, standing)
   require before < at < after, not noise(values, reach)[at]
 
-  spec kinds = standings(values, reach)
-  claim kinds[at] == kind
+  spec standings = standings_of(values, reach)
+  claim standings[at] == standing
 
-  if kinds[at] == kind { return }
+  if standings[at] == standing { return }
   none_is_outdone_within_1(values)
-  prove not is_outdone(values, kinds, at)
+  prove not is_outdone(values, standings, at)
 
   // It was kept, so a high must stand between it and each of its lower neighbors.
-  prove not is_outdone_by(values, kinds, at, before) and not is_outdone_by(values, kinds, at, after)
+  prove not is_outdone_by(values, standings, at, before)
+    and not is_outdone_by(values, standings, at, after)
 
-  no_rival_is_beyond(values, reach, before, after, value, kind)
-  kind_means_none_is_beyond(values, reach, at, kinds[at])
+  no_rival_is_beyond(values, reach, before, after, value, standing)
+  standing_means_none_is_beyond(values, reach, at, standings[at])
 
   // The next value is higher, so there can't be a high on both sides.
-  prove is_beyond(values[at + 1], value, kind)
+  prove is_beyond(values[at + 1], value, standing)
   prove every from in before..at {
-    every to in at + 1..after + 1 { kinds[from] != kind or kinds[to] != kind }
+    every to in at + 1..after + 1 { standings[from] != standing or standings[to] != standing }
   } by {
-    extremes_bound_the_rest(values, reach, from, to, value, kind)
+    extremes_bound_the_rest(values, reach, from, to, value, standing)
   }
 }
 
@@ -236,27 +240,38 @@ proof fn extremes_bound_the_rest<T: Ordered>(
   from: Int,
   to: Int,
   value: T,
-  kind: Standing,
+  standing: Standing,
 ) {
-  spec kinds = standings(values, reach)
+  spec standings = standings_of(values, reach)
 
-  require are_held(values), values.size > 1, reach > 0, value == value, kind is not :wiggle
-  require 0 <= from <= to < values.size, kinds[from] == kind, kinds[to] == kind
-  require every i in from..to + 1 { kinds[i] != kind or not is_beyond(values[i], value, kind) }
+  require are_held(values), values.size > 1, reach > 0, value == value, standing is not :wiggle
+  require 0 <= from <= to < values.size, standings[from] == standing, standings[to] == standing
+  require every i in from..to + 1 {
+    standings[i] != standing or not is_beyond(values[i], value, standing)
+  }
 
-  claim none_is_beyond(values, from, to, value, kind)
+  claim none_is_beyond(values, from, to, value, standing)
 
-  top = furthest(values, values.map(_ => true), from, to, kind)
-  kind_means_none_is_beyond(values, reach, from, kind)
-  kind_means_none_is_beyond(values, reach, to, kind)
-  kind_means_none_is_beyond(values, reach, top, kind)
+  top = furthest(values, values.map(_ => true), from, to, standing)
+  standing_means_none_is_beyond(values, reach, from, standing)
+  standing_means_none_is_beyond(values, reach, to, standing)
+  standing_means_none_is_beyond(values, reach, top, standing)
 }
 
 // Neighbors differ, so no value is both a high and a low.
-proof fn kind_means_none_is_beyond<T: Ordered>(values: [T], reach: Int, at: Int, kind: Standing) {
-  require are_held(values), values.size > 1, reach > 0, 0 <= at < values.size, kind is not :wiggle
-  claim (standings(values, reach)[at] == kind)
-    == none_is_beyond(values, at - reach, at + reach, values[at], kind)
+proof fn standing_means_none_is_beyond<T: Ordered>(
+  values: [T],
+  reach: Int,
+  at: Int,
+  standing: Standing,
+) {
+  require are_held(values),
+    values.size > 1,
+    reach > 0,
+    0 <= at < values.size,
+    standing is not :wiggle
+  claim (standings_of(values, reach)[at] == standing)
+    == none_is_beyond(values, at - reach, at + reach, values[at], standing)
 }
 
 // The position of the highest value, among the first of a range and those in it that count.
@@ -265,28 +280,30 @@ spec fn furthest<T: Ordered>(
   counts: [Bool],
   from: Int,
   to: Int,
-  kind: Standing,
+  standing: Standing,
 ) -> Int {
   require is_ordered(values), counts.size == values.size, 0 <= from <= to < values.size
   claim from <= result <= to and (result == from or counts[result])
   claim every i in from..to + 1 {
-    not counts[i] or not is_beyond(values[i], values[result], kind)
+    not counts[i] or not is_beyond(values[i], values[result], standing)
   }
 
   if from == to { return from }
-  best = furthest(values, counts, from, to - 1, kind)
-  if counts[to] and is_beyond(values[to], values[best], kind) { to } else { best }
+  best = furthest(values, counts, from, to - 1, standing)
+  if counts[to] and is_beyond(values[to], values[best], standing) { to } else { best }
 }
 
 // A reach of 1 loses nothing by not looking for rows of highs or lows.
 pub proof fn none_is_outdone_within_1<T: Ordered>(values: [T]) {
   claim if is_ordered(values) {
-    every at in 0..values.size { not is_outdone(values, standings(values, 1), at) }
+    every at in 0..values.size { not is_outdone(values, standings_of(values, 1), at) }
   }
 
   if not is_ordered(values) { return }
   prove every at in 0..values.size {
-    every rival in 0..values.size { not is_outdone_by(values, standings(values, 1), at, rival) }
+    every rival in 0..values.size {
+      not is_outdone_by(values, standings_of(values, 1), at, rival)
+    }
   } by {
     row_is_level(values, min(at, rival), max(at, rival))
   }
@@ -297,12 +314,12 @@ pub proof fn none_is_outdone_within_1<T: Ordered>(values: [T]) {
 proof fn row_is_level<T: Ordered>(values: [T], from: Int, to: Int) {
   require is_ordered(values), 0 <= from <= to < values.size
 
-  spec kinds = standings(values, 1)
-  spec kind = kinds[from]
-  claim if is_a_row(kinds, from, to + 1, kind) {
-    not is_beyond(values[to], values[from], kind)
-      and (to + 1 == values.size or not is_beyond(values[to + 1], values[to], kind))
-      and (kinds[to] != kind or not is_beyond(values[from], values[to], kind))
+  spec standings = standings_of(values, 1)
+  spec standing = standings[from]
+  claim if is_a_row(standings, from, to + 1, standing) {
+    not is_beyond(values[to], values[from], standing)
+      and (to + 1 == values.size or not is_beyond(values[to + 1], values[to], standing))
+      and (standings[to] != standing or not is_beyond(values[from], values[to], standing))
   }
 
   if from < to { row_is_level(values, from, to - 1) }

@@ -8,7 +8,7 @@ import ../definitions/guarantees {
   accepts_relative, all_are_right, belongs_before, is_strictest, none_is_missed,
 }
 import ../definitions/pace_rules {
-  are_inside, gaps, heights, joined, known, mid_legs, noise, one_each, points_of, standings,
+  are_inside, gaps, heights, joined, known, mid_legs, noise, one_each, points_of, standings_of,
   without,
 }
 import ../definitions/rules { is_ordered, same_directions, same_order }
@@ -280,6 +280,6 @@ proof fn transforming_keeps_drops<T: Ordered, U: Ordered>(before: [T], after: [U
   claim noise(before, reach) == noise(after, reach) and mid_legs(before) == mid_legs(after)
 
   // The same values are highs, lows and wiggles, and so the same ones are outdone.
-  kinds = standings(before, reach)
-  prove standings(after, reach) == kinds
+  standings = standings_of(before, reach)
+  prove standings_of(after, reach) == standings
 }

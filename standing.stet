@@ -1,11 +1,10 @@
-// Tells the wiggles from the highs and the lows, in a time that doesn't depend on the reach.
+// Finds each value's standing, which tells the wiggles from the highs and the lows. Its time
+// doesn't depend on the reach.
 
-import ./definitions/pace_rules { standings }
+import ./definitions/pace_rules { standings_of }
 import ./definitions/rules { is_ordered }
 import ./direction { Direction, direction }
-
-// How far to look on each side of a value.
-pub type Reach = Int where it >= 0
+import ./pace { Reach }
 
 // How a value compares with those within its reach.
 pub type Standing =
@@ -15,7 +14,7 @@ pub type Standing =
 
 pub fn find_standings<T: Ordered + Copy>(values: [T], reach: Reach) -> List<Standing> {
   claim result.size == values.size
-  claim if is_ordered(values) { result == standings(values, reach) }
+  claim if is_ordered(values) { result == standings_of(values, reach) }
 
   // This is only needed for an importer's lists and arrays of floats.
   prove every i in 0..values.size {
@@ -26,10 +25,10 @@ pub fn find_standings<T: Ordered + Copy>(values: [T], reach: Reach) -> List<Stan
 
   has_higher = look_both_ways(values, :up, reach)
   has_lower = look_both_ways(values, :down, reach)
-  List.filled_by(values.size, at => standing(has_higher[at], has_lower[at]))
+  List.filled_by(values.size, at => classify(has_higher[at], has_lower[at]))
 }
 
-table standing(has_higher: Bool, has_lower: Bool) -> Standing {
+table classify(has_higher: Bool, has_lower: Bool) -> Standing {
   false | _     => :high
   true  | false => :low
   true  | true  => :wiggle
