@@ -1,7 +1,7 @@
 // Reduces a sequence to points, so that a shape can be found however long its parts last.
 
 import ./definitions/pace_rules {
-  are_inside, heights, joined, known, mid_legs, one_each, points_of, without,
+  are_inside, heights, joined, known_points, mid_legs, one_each, points_of, without,
 }
 import ./definitions/rules { is_ordered }
 import ./direction { is_turn }
@@ -55,8 +55,8 @@ pub fn reduce<T: Ordered + Copy>(
 
   // No held point is a NaN, as find_noise needs.
   proof held_are_in_order(values)
-  left = join_equal(values, drop(held, find_noise(values_at(values, held), pace.reach)))
-  drop(left, find_mid_legs(values_at(values, left)))
+  rejoined = join_equal(values, drop(held, find_noise(values_at(values, held), pace.reach)))
+  drop(rejoined, find_mid_legs(values_at(values, rejoined)))
 }
 
 pub fn values_at<T: Copy>(values: [T], points: [Point]) -> List<T> {
@@ -69,7 +69,7 @@ pub fn values_at<T: Copy>(values: [T], points: [Point]) -> List<T> {
 // dropping a missing value leaves the same shape as filling it in, and no point starts or ends on
 // it.
 fn find_known<T: Ordered>(values: [T], allow_missing: Bool) -> List<Point> {
-  claim if allow_missing or is_ordered(values) { result == known(values) }
+  claim if allow_missing or is_ordered(values) { result == known_points(values) }
 
   singles = List.filled_by(values.size, at => Point { first: at, last: at })
   prove singles == one_each(values)

@@ -5,14 +5,48 @@ import ../pace { Pace, Point }
 import ../standing { Standing }
 import ./rules { is_ordered }
 
-// T isn't Exact here, or an importer couldn't prove that its frozen values are fit to be compared.
+// T isn't Exact here or in the later stages below, or an importer couldn't prove that its frozen
+// values are fit to be compared.
 pub spec fn points_of<T: Ordered>(values: [T], pace: Pace) -> [Point] {
   claim are_inside(result, values)
 
-  held = joined(values, known(values))
-  if not pace.keeps_only_turns { return held }
-  left = joined(values, without(held, noise(heights(values, held), pace.reach)))
-  without(left, mid_legs(heights(values, left)))
+  if pace.keeps_only_turns { turn_points(values, pace.reach) } else { held_points(values) }
+}
+
+// A reduction has five stages: known, held, denoised, rejoined and turns. The code and the proofs
+// all call them that.
+
+// 1. A point for each position whose value isn't missing.
+pub spec fn known_points<T: Exact + Ordered>(values: [T]) -> [Point] {
+  without(one_each(values), gaps(values))
+}
+
+// 2. Each run of equal values is one point. The held pace stops here.
+pub spec fn held_points<T: Ordered>(values: [T]) -> [Point] { joined(values, known_points(values)) }
+
+// 3. The noise is dropped.
+pub spec fn denoised_points<T: Ordered>(values: [T], reach: Int) -> [Point] {
+  without(held_points(values), held_noise(values, reach))
+}
+
+// 4. Equal points that had only noise between them are joined.
+pub spec fn rejoined_points<T: Ordered>(values: [T], reach: Int) -> [Point] {
+  joined(values, denoised_points(values, reach))
+}
+
+// 5. Only the first, the last, the peaks and the valleys are kept.
+spec fn turn_points<T: Ordered>(values: [T], reach: Int) -> [Point] {
+  without(rejoined_points(values, reach), rejoined_mid_legs(values, reach))
+}
+
+// Says of each held point whether stage 3 drops it.
+pub spec fn held_noise<T: Ordered>(values: [T], reach: Int) -> [Bool] {
+  noise(heights(values, held_points(values)), reach)
+}
+
+// Says of each rejoined point whether stage 5 drops it.
+pub spec fn rejoined_mid_legs<T: Ordered>(values: [T], reach: Int) -> [Bool] {
+  mid_legs(heights(values, rejoined_points(values, reach)))
 }
 
 pub spec fn heights<T: Exact>(values: [T], points: [Point]) -> [T] {
@@ -26,11 +60,6 @@ pub spec fn one_each<T: Exact>(values: [T]) -> [Point] {
   require values.size <= 1 << 56
 
   range_list(0, values.size).map(at => Point { first: at, last: at })
-}
-
-// A point for each position whose value isn't missing.
-pub spec fn known<T: Exact + Ordered>(values: [T]) -> [Point] {
-  without(one_each(values), gaps(values))
 }
 
 pub spec fn gaps<T: Exact + Ordered>(values: [T]) -> [Bool] { values.map(value => value != value) }

@@ -7,7 +7,7 @@ import ../definitions/rules { is_ordered }
 import ../lemmas/joining { merged }
 import ../pace { Pace }
 import ../updown { PacedIndex, PacedOccurrence, RelativeMode }
-import ./outlines { known_values, outline, outline_is_of_merged }
+import ./outlines { held_values, known_values, outline, outline_is_of_held_values }
 import ./transformations { transforming_changes_nothing }
 
 // A search finds the same points as it would if the gaps had been filled in by hand, with the same
@@ -60,8 +60,8 @@ proof fn gaps_keep_outline<T: Ordered>(values: [T], filled: [T], pace: Pace) {
   claim identical(outline(values, pace), outline(filled, pace))
 
   if known_values(values).size > 0 { filled_so_far(values, values.size) }
-  outline_is_of_merged(values, pace)
-  outline_is_of_merged(filled, pace)
+  outline_is_of_held_values(values, pace)
+  outline_is_of_held_values(filled, pace)
 }
 
 // Filling in adds no run, except that a gap at the start begins the first one early.
@@ -69,9 +69,9 @@ proof fn filled_so_far<T: Exact + Ordered>(values: [T], size: Int) {
   require 0 < size <= values.size, known_values(values).size > 0
 
   spec so_far = known_values(values[..size])
-  spec runs = merged(known_values(filled_in(values)[..size]))
-  claim identical(runs, if so_far.size == 0 { [known_values(values)[0]] } else { merged(so_far) })
-  claim runs[runs.size - 1] == filled_in(values)[size - 1]
+  spec held = held_values(filled_in(values)[..size])
+  claim identical(held, if so_far.size == 0 { [known_values(values)[0]] } else { merged(so_far) })
+  claim held[held.size - 1] == filled_in(values)[size - 1]
 
   first_known_stays(values, size)
   if size > 1 { filled_so_far(values, size - 1) }

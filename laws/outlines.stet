@@ -5,7 +5,8 @@
 // code mustn't import them, or an importer's release might have to prove them again.
 
 import ../definitions/pace_rules {
-  gaps, heights, joined, known, mid_legs, noise, one_each, points_of, without,
+  denoised_points, gaps, heights, held_noise, held_points, known_points, mid_legs, noise, one_each,
+  points_of, rejoined_mid_legs, rejoined_points, without,
 }
 import ../definitions/rules { is_ordered }
 import ../lemmas/dropping { dropping_drops_heights, none_is_dropped }
@@ -36,8 +37,8 @@ pub proof fn repeating_keeps_outline<T: Ordered>(values: [T], longer: [T], at: S
   }
 
   if is_repeated { repeat_is_merged(before, after, at) }
-  outline_is_of_merged(values, pace)
-  outline_is_of_merged(longer, pace)
+  outline_is_of_held_values(values, pace)
+  outline_is_of_held_values(longer, pace)
 }
 
 // Leaves out the missing values.
@@ -51,6 +52,9 @@ pub spec fn known_values<T: Exact + Ordered>(values: [T]) -> [T] {
   if value == value { before + [value] } else { before }
 }
 
+// Keeps the first of each run of known values.
+pub spec fn held_values<T: Exact + Ordered>(values: [T]) -> [T] { merged(known_values(values)) }
+
 proof fn repeat_is_merged<T: Ordered>(values: [T], longer: [T], at: Int) {
   require has_one_more(longer, values, at), longer[at + 1] == longer[at]
   claim identical(merged(longer), merged(values))
@@ -59,22 +63,20 @@ proof fn repeat_is_merged<T: Ordered>(values: [T], longer: [T], at: Int) {
   if at < end { repeat_is_merged(values[..end], longer[..end + 1], at) }
 }
 
-// An outline can be worked out from the merged known values alone, without any positions.
-pub proof fn outline_is_of_merged<T: Ordered>(values: [T], pace: Pace) {
-  spec runs = merged(known_values(values))
-  spec calm = merged(without(runs, noise(runs, pace.reach)))
-  claim identical(outline(values, pace), if pace.keeps_only_turns { turns(calm) } else { runs })
+// An outline can be worked out from the held values alone, without any positions.
+pub proof fn outline_is_of_held_values<T: Ordered>(values: [T], pace: Pace) {
+  spec held = held_values(values)
+  spec rejoined = merged(without(held, noise(held, pace.reach)))
+  claim identical(outline(values, pace), if pace.keeps_only_turns { turns(rejoined) } else { held })
 
   // Each stage does to the points what merging or dropping does to their values.
+  reach = pace.reach
   prove identical(heights(values, one_each(values)), values)
   dropping_drops_heights(values, one_each(values), gaps(values))
-  joining_merges(values, known(values))
-  held = joined(values, known(values))
-  is_noise = noise(heights(values, held), pace.reach)
-  dropping_drops_heights(values, held, is_noise)
-  joining_merges(values, without(held, is_noise))
-  left = joined(values, without(held, is_noise))
-  dropping_drops_heights(values, left, mid_legs(heights(values, left)))
+  joining_merges(values, known_points(values))
+  dropping_drops_heights(values, held_points(values), held_noise(values, reach))
+  joining_merges(values, denoised_points(values, reach))
+  dropping_drops_heights(values, rejoined_points(values, reach), rejoined_mid_legs(values, reach))
 }
 
 spec fn turns<T: Exact + Ordered>(values: [T]) -> [T] { without(values, mid_legs(values)) }
@@ -102,11 +104,11 @@ spec fn fills_a_leg<T: Ordered>(longer: [T], values: [T], at: Int) -> Bool {
 }
 
 proof fn outline_is_turns<T: Ordered>(values: [T]) {
-  spec runs = merged(known_values(values))
-  claim identical(outline(values, Pace.turns(reach: 0)), turns(runs))
+  spec held = held_values(values)
+  claim identical(outline(values, Pace.turns(reach: 0)), turns(held))
 
-  outline_is_of_merged(values, Pace.turns(reach: 0))
-  none_is_dropped(runs, noise(runs, 0))
+  outline_is_of_held_values(values, Pace.turns(reach: 0))
+  none_is_dropped(held, noise(held, 0))
   merging_twice(known_values(values))
 }
 

@@ -5,8 +5,8 @@
 // code mustn't import them, or an importer's release might have to prove them again.
 
 import ../definitions/pace_rules {
-  are_held, heights, is_a_row, is_beyond, is_outdone, is_outdone_by, joined, known, mid_legs, noise,
-  points_of, standings_of, without,
+  are_held, denoised_points, heights, held_noise, is_a_row, is_beyond, is_outdone, is_outdone_by,
+  known_points, mid_legs, noise, points_of, rejoined_mid_legs, rejoined_points, standings_of,
 }
 import ../definitions/rules { is_ordered }
 import ../lemmas/dropping { dropping_keeps_order, dropping_keeps_positions, kept_positions }
@@ -40,43 +40,45 @@ pub proof fn no_turn_is_false<T: Ordered>(values: [T], reach: Reach, at: Int) {
   }
 
   if not 0 < at < points.size - 1 { return }
+  is_noise = held_noise(values, reach)
+  denoised = denoised_points(values, reach)
+  rejoined = rejoined_points(values, reach)
+  is_mid_leg = rejoined_mid_legs(values, reach)
   held_are_in_order(values)
-  joined_are_held(values, known(values))
-  runs = heights(values, held)
-  is_noise = noise(runs, reach)
-  kept = without(held, is_noise)
+  joined_are_held(values, known_points(values))
   dropping_keeps_order(values, held, is_noise)
-  joined_are_held(values, kept)
-  left = joined(values, kept)
+  joined_are_held(values, denoised)
 
-  // Before the mid-legs were dropped, the point was already beyond both of its neighbors.
-  outline = heights(values, left)
+  // Among the rejoined points, it was already beyond both of its neighbors.
+  rejoined_values = heights(values, rejoined)
   standing: Standing = if previous < value { :high } else { :low }
-  turns = kept_positions(mid_legs(outline))
-  dropping_keeps_positions(left, mid_legs(outline))
+  turns = kept_positions(is_mid_leg)
+  dropping_keeps_positions(rejoined, is_mid_leg)
   turn = turns[at]
-  leg_goes_one_way(outline, turns[at - 1], turn)
-  prove 0 < turn < left.size - 1 and points[at] == left[turn]
-  prove is_beyond(value, outline[turn - 1], standing)
-    and is_beyond(value, outline[turn + 1], standing)
+  leg_goes_one_way(rejoined_values, turns[at - 1], turn)
+  prove 0 < turn < rejoined.size - 1 and points[at] == rejoined[turn]
+  prove is_beyond(value, rejoined_values[turn - 1], standing)
+    and is_beyond(value, rejoined_values[turn + 1], standing)
 
-  // It was joined from a run of the points that weren't noise.
-  starts = run_starts(values, kept)
+  // It was joined from a run of the denoised points.
+  starts = run_starts(values, denoised)
   (from, to) = (starts[turn], starts[turn + 1])
-  runs_are_joined(values, kept, turn - 1)
-  runs_are_joined(values, kept, turn)
-  runs_are_joined(values, kept, turn + 1)
+  runs_are_joined(values, denoised, turn - 1)
+  runs_are_joined(values, denoised, turn)
+  runs_are_joined(values, denoised, turn + 1)
 
   // Those are held points with only noise between them.
+  held_values = heights(values, held)
   sources = kept_positions(is_noise)
   dropping_keeps_positions(held, is_noise)
-  prove every i in from..to { runs[sources[i]] == value }
-  only_noise_is_between(runs, is_noise, from - 1, to, value)
+  prove every i in from..to { held_values[sources[i]] == value }
+  only_noise_is_between(held_values, is_noise, from - 1, to, value)
   (before, first, last, after) = (sources[from - 1], sources[from], sources[to - 1], sources[to])
-  prove is_beyond(value, runs[before], standing) and is_beyond(value, runs[after], standing)
-  turn_is_true(runs, reach, before, first, last, after, standing)
+  prove is_beyond(value, held_values[before], standing)
+    and is_beyond(value, held_values[after], standing)
+  turn_is_true(held_values, reach, before, first, last, after, standing)
   prove points[at] == Point { first: held[first].first, last: held[last].last }
-  prove none_is_beyond(runs, first - reach, last + reach, value, standing)
+  prove none_is_beyond(held_values, first - reach, last + reach, value, standing)
 }
 
 // From one turn to the next, each step goes the same way.

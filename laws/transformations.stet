@@ -8,8 +8,8 @@ import ../definitions/guarantees {
   accepts_relative, all_are_right, belongs_before, is_strictest, none_is_missed,
 }
 import ../definitions/pace_rules {
-  are_inside, gaps, heights, joined, known, mid_legs, noise, one_each, points_of, standings_of,
-  without,
+  are_inside, denoised_points, gaps, heights, held_points, joined, known_points, mid_legs, noise,
+  one_each, points_of, rejoined_points, standings_of,
 }
 import ../definitions/rules { is_ordered, same_directions, same_order }
 import ../direction_index { Place }
@@ -253,13 +253,12 @@ proof fn transforming_keeps_points<T: Ordered, U: Ordered>(before: [T], after: [
   prove one_each(before) == one_each(after)
 
   // Each stage joins or drops the same points.
-  transforming_keeps_joins(before, after, known(before))
-  held = joined(before, known(before))
+  transforming_keeps_joins(before, after, known_points(before))
+  held = held_points(before)
   transforming_keeps_drops(heights(before, held), heights(after, held), pace.reach)
-  kept = without(held, noise(heights(before, held), pace.reach))
-  transforming_keeps_joins(before, after, kept)
-  left = joined(before, kept)
-  transforming_keeps_drops(heights(before, left), heights(after, left), pace.reach)
+  transforming_keeps_joins(before, after, denoised_points(before, pace.reach))
+  rejoined = rejoined_points(before, pace.reach)
+  transforming_keeps_drops(heights(before, rejoined), heights(after, rejoined), pace.reach)
 }
 
 proof fn transforming_keeps_joins<T: Ordered, U: Ordered>(

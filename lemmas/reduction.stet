@@ -2,8 +2,8 @@
 // code's proofs cite it, so it mustn't import anything from laws/.
 
 import ../definitions/pace_rules {
-  are_in_order, are_inside, gaps, heights, joined, known, mid_legs, noise, one_each, points_of,
-  without,
+  are_in_order, are_inside, denoised_points, gaps, held_noise, held_points, joined, known_points,
+  one_each, points_of, rejoined_mid_legs, rejoined_points, without,
 }
 import ../definitions/rules { is_ordered }
 import ../pace { Pace, Point }
@@ -14,20 +14,18 @@ pub proof fn points_are_in_order<T: Ordered>(values: [T], pace: Pace) {
   claim are_in_order(points_of(values, pace), values)
 
   // Each stage keeps the order.
+  reach = pace.reach
   held_are_in_order(values)
-  held = joined(values, known(values))
-  is_noise = noise(heights(values, held), pace.reach)
-  dropping_keeps_order(values, held, is_noise)
-  joining_keeps_order(values, without(held, is_noise))
-  left = joined(values, without(held, is_noise))
-  dropping_keeps_order(values, left, mid_legs(heights(values, left)))
+  dropping_keeps_order(values, held_points(values), held_noise(values, reach))
+  joining_keeps_order(values, denoised_points(values, reach))
+  dropping_keeps_order(values, rejoined_points(values, reach), rejoined_mid_legs(values, reach))
 }
 
 pub proof fn held_are_in_order<T: Ordered>(values: [T]) {
-  claim are_in_order(joined(values, known(values)), values)
+  claim are_in_order(held_points(values), values)
 
   known_are_in_order(values, values.size)
-  joining_keeps_order(values, known(values))
+  joining_keeps_order(values, known_points(values))
 }
 
 proof fn known_are_in_order<T: Ordered>(values: [T], size: Int) {
@@ -73,7 +71,7 @@ proof fn runs_so_far<T: Ordered>(values: [T], size: Int) {
 
 // Only a NaN is missing.
 pub proof fn all_are_known<T: Ordered>(values: [T]) {
-  claim if is_ordered(values) { known(values) == one_each(values) }
+  claim if is_ordered(values) { known_points(values) == one_each(values) }
 
   // With no gaps, there's nothing to drop.
   if is_ordered(values) { none_is_dropped(one_each(values), gaps(values)) }
