@@ -302,7 +302,7 @@ The proofs don't cover these two mistakes by a caller.
   each pace.
 - That the positions in a result are those that filling the gaps in by hand would give, except that
   one in a gap moves to the nearest known value of its point.
-- That whole results differ only in their positions after a value is repeated or a leg is filled in.
+- That whole results differ only in their positions after a value is repeated or inserted in mid-leg.
   What's proved is that the points' values are the same.
 - Searches of other types: text, decimals, tuples, lists, records and ranged integers.
 - Which programs can be released. The scripts in test/ and slow/ try those types, arrays, boxes, frozen

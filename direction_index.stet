@@ -424,11 +424,7 @@ spec fn differs_only_from(a: u64, b: u64, from_end: Int) -> Bool {
 }
 
 proof fn outlier_prefix_is_nearby(a: u32, b: u32, steps: StepCount, offset: Size, nearby: [u64]) {
-  require every step in 0..key_steps {
-    step >= steps or step == offset or step + 1 == offset or step_in(a, step) == step_in(b, step)
-  }
-
-  require has_nearby(nearby, prefix(b, steps), steps)
+  require differ_only_at(a, b, steps, offset), has_nearby(nearby, prefix(b, steps), steps)
   claim prefix(a, steps) == prefix(b, steps) or nearby.has(prefix(a, steps))
 
   prove prefix(a, steps) == prefix(b, steps) ^ prefix(a ^ b, steps)

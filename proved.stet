@@ -4,7 +4,7 @@
 import ./direction_index { candidates_have_room }
 import ./integer { Integer }
 import ./laws/gaps { gaps_match_as_if_filled, results_avoid_gaps }
-import ./laws/outlines { filling_keeps_outline, repeating_keeps_outline }
+import ./laws/outlines { inserting_keeps_outline, repeating_keeps_outline }
 import ./laws/peaks { no_turn_is_false, none_is_outdone_within_1 }
 import ./laws/searches {
   both_calls_find_the_same, integer_ties_match_only_ties, intervals_are_exact, ties_match_only_ties,
@@ -67,7 +67,7 @@ fn by_order<T: Ordered + Owned + Copy>(search: Search<T>) {
     none_is_outdone_within_1(example)
     no_turn_is_false(example, pace.reach, 0)
     repeating_keeps_outline(example, example, 0, pace)
-    filling_keeps_outline(example, example, 0)
+    inserting_keeps_outline(example, example, 0)
     transforming_keeps_results(paced, example, paced, example, mode, allow_outlier)
     gaps_match_as_if_filled(paced, paced, example, mode, allow_outlier)
     results_avoid_gaps(paced, example, mode, allow_outlier)

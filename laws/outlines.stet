@@ -83,20 +83,20 @@ spec fn turns<T: Exact + Ordered>(values: [T]) -> [T] { without(values, mid_legs
 
 // At turns with a reach of 0, a value may be inserted between a lower neighbor and a higher one.
 // Either sequence may have gaps anywhere.
-pub proof fn filling_keeps_outline<T: Ordered>(values: [T], longer: [T], at: Size) {
+pub proof fn inserting_keeps_outline<T: Ordered>(values: [T], longer: [T], at: Size) {
   spec pace = Pace.turns(reach: 0)
-  spec applies = fills_a_leg(known_values(longer), known_values(values), at)
+  spec applies = is_inserted_in_mid_leg(known_values(longer), known_values(values), at)
   claim if applies { identical(outline(longer, pace), outline(values, pace)) }
 
   if not applies { return }
-  filling_keeps_turns(known_values(values), known_values(longer), at)
+  inserting_keeps_turns(known_values(values), known_values(longer), at)
 
   // With no wiggles to drop, each outline is just those turns.
   outline_is_turns(values)
   outline_is_turns(longer)
 }
 
-spec fn fills_a_leg<T: Ordered>(longer: [T], values: [T], at: Int) -> Bool {
+spec fn is_inserted_in_mid_leg<T: Ordered>(longer: [T], values: [T], at: Int) -> Bool {
   has_one_more(longer, values, at)
     and at + 1 < values.size
     and (values[at] < longer[at + 1] < values[at + 1]
@@ -122,13 +122,13 @@ spec fn turn_alike<T: Exact + Ordered>(a: [T], b: [T]) -> Bool {
     and (a[a.size - 2] > a[a.size - 1]) == (b[b.size - 2] > b[b.size - 1])
 }
 
-proof fn filling_keeps_turns<T: Ordered>(values: [T], longer: [T], at: Int) {
-  require fills_a_leg(longer, values, at)
+proof fn inserting_keeps_turns<T: Ordered>(values: [T], longer: [T], at: Int) {
+  require is_inserted_in_mid_leg(longer, values, at)
   claim turn_alike(merged(longer), merged(values))
 
   end = values.size - 1
   if at + 1 < end {
-    filling_keeps_turns(values[..end], longer[..end + 1], at)
+    inserting_keeps_turns(values[..end], longer[..end + 1], at)
     one_more_turn(merged(values[..end]), values[end])
     one_more_turn(merged(longer[..end + 1]), values[end])
     return

@@ -17,7 +17,7 @@ pub proof fn joining_keeps_order<T: Ordered>(values: [T], points: [Point]) {
 
 // No two runs in a row have the same value.
 pub proof fn joined_are_held<T: Ordered>(values: [T], points: [Point]) {
-  require every point in points { point.first < values.size and point.last < values.size }
+  require are_inside(points, values)
   require every point in points { values[point.first] == values[point.first] }
   claim are_held(heights(values, joined(values, points)))
 
@@ -51,7 +51,7 @@ pub proof fn merging_twice<T: Exact + Ordered>(values: [T]) {
 
 // Where each run of points with equal values starts, and then where the last one ends.
 pub spec fn run_starts<T: Ordered>(values: [T], points: [Point]) -> [Int] {
-  require every point in points { point.first < values.size and point.last < values.size }
+  require are_inside(points, values)
   claim result.size == joined(values, points).size + 1 and result[result.size - 1] == points.size
 
   point = points.last() else return [0]

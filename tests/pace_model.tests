@@ -200,26 +200,31 @@ test "repeating a value changes only the positions" (small: List<Small>, short: 
 }
 
 // Every way to insert one value that lies between its two neighbors, or equals one of them.
-fn fillings(values: [Int]) -> List<List<Int>> {
-  var filled = List<List<Int>>()
+fn mid_leg_insertions(values: [Int]) -> List<List<Int>> {
+  var longer = List<List<Int>>()
   for at in 1..values.size {
     for value in min(values[at - 1], values[at])..=max(values[at - 1], values[at]) {
-      filled.push(with_inserted(values, at, value))
+      longer.push(with_inserted(values, at, value))
     }
   }
 
-  filled
+  longer
 }
 
-test "at turns, filling in a leg changes only the positions" (
+test "at turns, inserting a value in mid-leg changes only the positions" (
   small: List<Small>,
   short: List<Small>,
 ) {
   if short.is_empty() { return }
   (values, example) = (widened(small), widened(short))
   before = sightings(values, :turns(0), example)
-  for filled in fillings(values) { expect sightings(filled, :turns(0), example) == before }
-  for filled in fillings(example) { expect sightings(values, :turns(0), filled) == before }
+  for longer in mid_leg_insertions(values) {
+    expect sightings(longer, :turns(0), example) == before
+  }
+
+  for longer in mid_leg_insertions(example) {
+    expect sightings(values, :turns(0), longer) == before
+  }
 }
 
 test "an increasing transformation changes nothing" (values: List<Small>, example: List<Small>) {
