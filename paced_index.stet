@@ -3,14 +3,15 @@
 
 part of updown
 
-// Either Pace.held() or Pace.turns(reach: 0).
+// How a sequence is reduced to points. Pace.held() makes a point of each run of equal values.
+// Pace.turns(reach) keeps the peaks and valleys, and ignores the wiggles that its reach covers.
 pub type Pace = pace.Pace
 
 // How long a wiggle to ignore. It's any Int from 0 up.
 pub type Reach = pace.Reach
 
-// Some consecutive points of one sequence. It's a type of its own because one more field in
-// Occurrence would break the callers who build that or take it apart, and cost them memory.
+// Some consecutive points of one sequence, which match the example's points. Its positions are in
+// that sequence as the caller gave it, so it may be longer or shorter than the example.
 pub data PacedOccurrence {
   sequence: Size,
   start: Size,  // The first position of its first point.

@@ -62,7 +62,8 @@ fn look_back<T: Ordered>(values: [T], way: Direction, reach: Reach) -> List<Bool
   for at, value in values {
     invariant nearest.size == at
 
-    // The bounds stand alone, so that an importer can show that the loops end without any claim.
+    // This bound has an invariant to itself, so that an importer can show that the inner loop ends
+    // without proving any claim.
     invariant every k in 0..at { -1 <= nearest[k] < k }
     invariant every k in 0..at {
       (nearest[k] < 0 or lies(values, k, way, nearest[k]))
@@ -73,7 +74,8 @@ fn look_back<T: Ordered>(values: [T], way: Direction, reach: Reach) -> List<Bool
     // these in turn, so there are no more jumps in all than there are values.
     var other = at - 1
     while other >= 0 and direction(value, values[other]) != way {
-      invariant -1 <= other < at  // So does this.
+      // An importer needs this bound too, to show that the loop ends.
+      invariant -1 <= other < at
       invariant skips_none(values, at, way, other)
       decreases other + 1
 

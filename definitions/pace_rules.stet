@@ -57,7 +57,8 @@ pub spec fn heights<T: Exact>(values: [T], points: [Point]) -> [T] {
 
 // A point for each position.
 pub spec fn one_each<T: Exact>(values: [T]) -> [Point] {
-  require values.size <= 1 << 56
+  // A proof's lists can be of any length, but a point's positions have to fit in a Size.
+  require values.size <= Size.largest()
 
   range_list(0, values.size).map(at => Point { first: at, last: at })
 }
@@ -136,7 +137,8 @@ pub spec fn standings_of<T: Exact + Ordered>(values: [T], reach: Int) -> [Standi
 }
 
 spec fn standing_at<T: Exact + Ordered>(values: [T], at: Int, reach: Int) -> Standing {
-  if not 0 <= at < values.size { return :wiggle }
+  require 0 <= at < values.size
+
   has_higher = any i in 0..values.size { (i - at).abs() <= reach and values[at] < values[i] }
   has_lower = any i in 0..values.size { (i - at).abs() <= reach and values[i] < values[at] }
   if not has_higher { :high } else if not has_lower { :low } else { :wiggle }
