@@ -87,7 +87,7 @@ pub fn PacedIndex.find(
   allow_outlier: Bool = false,
 ) -> List<PacedOccurrence> fails BadExample {
   claim never panics
-  claim succeeds == (not example.is_empty() and is_ordered(example))
+  claim succeeds == is_good_example(example)
   claim if fails problem { is_wrong_with(example, problem) }
   claim if succeeds {
     @stand_for(
@@ -113,7 +113,7 @@ pub fn PacedIndex.find_with_intervals<T: Integer>(
   allow_outlier: Bool = false,
 ) -> List<PacedOccurrence> fails BadExample {
   claim never panics
-  claim succeeds == (not example.is_empty() and is_ordered(example))
+  claim succeeds == is_good_example(example)
   claim if fails problem { is_wrong_with(example, problem) }
   claim if succeeds {
     @stand_for(
@@ -167,9 +167,9 @@ fn firsts_between(points: [Point], start: Size, last: Size) -> List<Size>? {
 
 // Returns the values of the example's points.
 internal fn PacedIndex.shape_of(self, example: [T]) -> List<T> fails BadExample {
-  claim succeeds == (not example.is_empty() and is_ordered(example))
+  claim succeeds == is_good_example(example)
   claim if fails problem { is_wrong_with(example, problem) }
-  claim if succeeds { not result.is_empty() and is_ordered(result) }
+  claim if succeeds { is_good_example(result) }
   claim if succeeds {
     identical(result, heights(example, points_of(example, for_examples(@pace))))
   }

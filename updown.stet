@@ -6,8 +6,8 @@ pub module
 part paced_index
 
 import ./definitions/guarantees {
-  accepts_integers, accepts_relative, all_are_right, is_first_unordered_in, is_ranked, is_strictest,
-  is_wrong_with, none_is_missed, none_is_repeated,
+  accepts_integers, accepts_relative, all_are_right, is_first_unordered_in, is_good_example,
+  is_ranked, is_strictest, is_wrong_with, none_is_missed, none_is_repeated,
 }
 import ./definitions/pace_rules { are_apart, are_in_order, heights, points_of }
 import ./definitions/rules { is_ordered, is_promising, same_directions }
@@ -93,7 +93,7 @@ pub fn Index.find(
   mode: RelativeMode,
   allow_outlier: Bool = false,
 ) -> List<Occurrence> fails BadExample {
-  claim succeeds == (not example.is_empty() and is_ordered(example))
+  claim succeeds == is_good_example(example)
   claim if fails problem { is_wrong_with(example, problem) }
   claim if succeeds {
     all_are_right(
@@ -134,7 +134,7 @@ pub fn Index.find_with_intervals<T: Integer>(
   mode: Mode = :intervals,
   allow_outlier: Bool = false,
 ) -> List<Occurrence> fails BadExample {
-  claim succeeds == (not example.is_empty() and is_ordered(example))
+  claim succeeds == is_good_example(example)
   claim if fails problem { is_wrong_with(example, problem) }
   claim if succeeds {
     all_are_right(
@@ -312,7 +312,7 @@ fn check_sequences<T: Ordered>(sequences: [List<T>]) {
 }
 
 fn check_example<T: Ordered>(example: [T]) {
-  claim succeeds == (not example.is_empty() and is_ordered(example))
+  claim succeeds == is_good_example(example)
   claim if fails problem { is_wrong_with(example, problem) }
 
   if example.is_empty() { fail BadExample.empty }

@@ -162,6 +162,11 @@ pub spec fn is_first_unordered_in<T: Ordered>(
     and is_first_unordered(sequences[sequence], position)
 }
 
+// A search accepts just these examples.
+pub spec fn is_good_example<T: Ordered>(example: [T]) -> Bool {
+  not example.is_empty() and is_ordered(example)
+}
+
 // The reason that's given for refusing an example is true of it.
 pub spec fn is_wrong_with<T: Ordered>(example: [T], problem: BadExample) -> Bool {
   match problem {

@@ -3,7 +3,7 @@
 // These laws are never compiled, and are proved for the types that proved.stet names. The running
 // code mustn't import them, or an importer's release might have to prove them again.
 
-import ../definitions/rules { is_ordered }
+import ../definitions/guarantees { is_good_example }
 import ../lemmas/joining { merged }
 import ../pace { Pace }
 import ../updown { PacedIndex, PacedOccurrence, RelativeMode }
@@ -19,8 +19,7 @@ pub proof fn gaps_match_as_if_filled<T: Ordered + Owned + Copy>(
   mode: RelativeMode,
   allow_outlier: Bool,
 ) {
-  spec applies = not example.is_empty()
-    and is_ordered(example)
+  spec applies = is_good_example(example)
     and by_hand.pace == index.pace
     and by_hand.sequences.size == index.sequences.size
     and every at, values in index.sequences { identical(by_hand.sequences[at], filled_in(values)) }
