@@ -2,7 +2,8 @@
 
 import updown { ForeignOccurrence, Pace, PacedIndex, PacedOccurrence }
 import ./model { all_lists }
-import ./pace_model { each_pace, paced_model }
+import ./models/paced { paced_model }
+import ./pace_model { each_pace }
 import ./paces { index_of, noisy_chart }
 
 fn head_and_shoulders() -> PacedOccurrence {

@@ -1,38 +1,14 @@
-// Compares searches across missing values with a slow model, which fills the gaps in by hand as the
-// ticket says. Then tries the rules that must hold, without the model.
+// Compares searches across missing values with the slow model in models/missing.tests. Then tries
+// the rules that must hold, without the model.
 
 import random
-import updown { Mode, Outlier, PacedIndex, PacedOccurrence }
+import updown { Mode, PacedIndex }
 import ./model { Small, all_lists }
-import ./pace_model { Marked, ModelPace, each_pace, marked, paced_model, widened }
+import ./models/missing { missing_model }
+import ./models/paced { Marked, ModelPace }
+import ./pace_model { each_pace, marked, widened }
 
 const nan = 0.0 / 0.0
-
-fn filled_in(values: [Int?]) -> List<Int> {
-  var carried = values.filter_map(value => value).first() else return []
-  values.map(value => {
-    carried = value else carried
-    carried
-  })
-}
-
-// Moves each position that's in a gap to the nearest known value of the same point.
-fn on_known_values(found: PacedOccurrence, positions: [Size], values: [Int?]) -> Marked {
-  start = next_known(values, found.start)
-  last = values[..found.last + 1].find_last_where(value => value is not none) else panic("all gap")
-  outlier = found.outlier.map(blamed => Outlier {
-    offset: next_known(values, found.start + blamed.offset) - start,
-    other_offset: blamed.other_offset.map(
-      other => Size(next_known(values, found.start + other) - start)
-    ),
-  })
-
-  (PacedOccurrence { ..found, start, last, outlier }, positions.map(at => next_known(values, at)))
-}
-
-fn next_known(values: [Int?], from: Size) -> Size {
-  from + (values[from..].find_where(value => value is not none) else panic("all gap"))
-}
 
 fn floats(values: [Int?]) -> List<F64> { values.map(value => value.map(v => F64(v)) else nan) }
 
@@ -41,12 +17,10 @@ fn with_gaps(values: [Small?]) -> List<Int?> { values.map(value => value.map(v =
 fn expect_agreement(sequences: [List<Int?>], pace: ModelPace, example: [Int]) {
   index =
     PacedIndex<F64>.new(sequences.map(values => floats(values)), pace.real(), allow_missing: true)
-  by_hand = sequences.map(values => filled_in(values))
   modes: List<Mode> = [:order, :directions]
   for allow_outlier in [false, true] {
     for at, mode in modes {
-      expected = paced_model(by_hand, pace, example, modes[..at + 1], allow_outlier)
-        .map(((found, positions)) => on_known_values(found, positions, sequences[found.sequence]))
+      expected = missing_model(sequences, pace, example, modes[..at + 1], allow_outlier)
       expect marked(index, index.find(example.map(v => F64(v)), mode, allow_outlier)) == expected
     }
   }
