@@ -1,14 +1,13 @@
 // Worked examples, which use the package as its callers do.
 
 import updown { Index, Mode, Occurrence, Outlier, RelativeMode, UnorderedValue }
-
-fn index_of(values: [Int]) -> Index<Int> { Index<Int>.new([values.list()]) }
+import ./helpers { nan, plain_index }
 
 fn starts(found: [Occurrence]) -> List<Int> { found.map(each => Int(each.start)) }
 
 test "overlapping occurrences are all found" {
-  expect starts(index_of([1, 5, 2, 6, 3, 7, 4]).find([0, 9, 0], :directions)) == [0, 2, 4]
-  expect starts(index_of([4, 4, 4, 4]).find([0, 0], :directions)) == [0, 1, 2]
+  expect starts(plain_index([1, 5, 2, 6, 3, 7, 4]).find([0, 9, 0], :directions)) == [0, 2, 4]
+  expect starts(plain_index([4, 4, 4, 4]).find([0, 0], :directions)) == [0, 1, 2]
 }
 
 test "an occurrence never runs from one sequence into the next" {
@@ -17,17 +16,17 @@ test "an occurrence never runs from one sequence into the next" {
 }
 
 test "an example that's longer than every sequence is found nowhere" {
-  expect index_of([2, 1]).find([3, 2, 1], :directions) == []
+  expect plain_index([2, 1]).find([3, 2, 1], :directions) == []
   expect Index<Int>.new([]).find([1], :directions) == []
 }
 
 test "an example of one value is found everywhere" {
-  expect starts(index_of([7, 3, 3]).find([0], :directions)) == [0, 1, 2]
+  expect starts(plain_index([7, 3, 3]).find([0], :directions)) == [0, 1, 2]
 }
 
 test "steps past the indexed ones are compared too" {
   rising = List.filled_by(40, i => Int(i))
-  expect starts(index_of(rising + [0] + rising).find(rising, :directions)) == [0, 41]
+  expect starts(plain_index(rising + [0] + rising).find(rising, :directions)) == [0, 41]
 }
 
 test "any ordered values can be searched" {
@@ -44,7 +43,6 @@ test "the two zeros of a float are level, and infinities are ordered" {
 }
 
 test "a NaN is refused, wherever it is" {
-  nan = 0.0 / 0.0
   expect Index<F64>.new([[1.0], [2.0, 3.0, nan]]) fails UnorderedValue { sequence: 1, position: 2 }
   expect Index<(Int, F64)>.new([[(1, nan)]]) fails UnorderedValue { sequence: 0, position: 0 }
   expect Index<F64>.new([[1.0]]).find([1.0, nan], :directions) fails :unordered_value(1)
@@ -54,7 +52,6 @@ data Reading { day: Int, level: F32 }
 Reading is Ordered
 
 test "a NaN is refused inside a list, a record or a shared value" {
-  nan = 0.0 / 0.0
   expect Index<List<F64>>.new([[[1.0], [2.0, nan]]]) fails UnorderedValue { position: 1, .. }
   expect Index<Reading>.new([[Reading { day: 1, level: F32(nan) }]]) fails UnorderedValue { .. }
   expect Index<Frozen<F64>>.new([[Frozen.of(nan)]]) fails UnorderedValue { .. }
@@ -65,8 +62,8 @@ test "a mode that's chosen at run time can be checked before it's given to find"
 }
 
 test "an empty example is refused" {
-  expect index_of([1, 2]).find([], :directions) fails :empty
-  expect index_of([1, 2]).find_with_intervals([]) fails :empty
+  expect plain_index([1, 2]).find([], :directions) fails :empty
+  expect plain_index([1, 2]).find_with_intervals([]) fails :empty
 }
 
 // What a caller would print if it couldn't make this search.
@@ -76,7 +73,6 @@ fn complaint(sequences: List<List<F64>>, example: [F64]) -> Text? {
 }
 
 test "a failure's text says what's wrong, and where it first is" {
-  nan = 0.0 / 0.0
   expect complaint([[1.0], [2.0, 3.0, nan, nan], [nan]], [1.0])
     == "value 2 of sequence 1 can't be ordered"
   expect complaint([[1.0]], [1.0, 2.0, 3.0, nan, nan]) == "value 3 of the example can't be ordered"
@@ -85,41 +81,41 @@ test "a failure's text says what's wrong, and where it first is" {
 }
 
 test "order mode compares values that aren't neighbors" {
-  index = index_of([10, 50, 30, 40, 20])
+  index = plain_index([10, 50, 30, 40, 20])
   expect starts(index.find([1, 3, 2], :order)) == [0]
   expect starts(index.find([2, 3, 1], :order)) == [2]
 }
 
 test "in order mode, equal values match only equal values" {
-  index = index_of([4, 9, 4, 9, 5, 9, 3])
+  index = plain_index([4, 9, 4, 9, 5, 9, 3])
   expect starts(index.find([1, 2, 1], :order)) == [0]
   expect starts(index.find([1, 3, 2], :order)) == [2]
 }
 
 test "order matches are ranked before those that only have the directions" {
-  found = index_of([5, 9, 1, 8, 2, 7, 0]).find([1, 3, 2], :directions)
+  found = plain_index([5, 9, 1, 8, 2, 7, 0]).find([1, 3, 2], :directions)
   expect found.map(each => (each.start, each.mode))
     == [(2, :order), (0, :directions), (4, :directions)]
 }
 
 test "interval mode finds a melody in another key, and not at another scale" {
-  index = index_of([60, 64, 62, 10, 18, 14, 67, 71, 69])
+  index = plain_index([60, 64, 62, 10, 18, 14, 67, 71, 69])
   expect starts(index.find_with_intervals([0, 4, 2])) == [0, 6]
 }
 
 test "intervals rank above order, and order above directions" {
-  found = index_of([5, 9, 1, 8, 2, 6, 4]).find_with_intervals([0, 4, 2], :directions)
+  found = plain_index([5, 9, 1, 8, 2, 6, 4]).find_with_intervals([0, 4, 2], :directions)
   expect found.map(each => (each.start, each.mode))
     == [(4, :intervals), (2, :order), (0, :directions)]
 }
 
 test "find doesn't promote a transposition" {
-  expect index_of([2, 6, 4]).find([0, 4, 2], :order).map(each => each.mode) == [:order]
+  expect plain_index([2, 6, 4]).find([0, 4, 2], :order).map(each => each.mode) == [:order]
 }
 
 test "intervals neither overflow nor wrap" {
   (low, high) = (Int.min_value(), Int.max_value())
-  index = index_of([low, high, low, high - 1])
+  index = plain_index([low, high, low, high - 1])
   expect starts(index.find_with_intervals([low, high])) == [0]
   expect starts(index.find_with_intervals([low + 1, high])) == [2]
   expect starts(index.find_with_intervals([0, 1])) == []
@@ -142,7 +138,7 @@ test "a wrong note is named, wherever it is" {
   offset = each(0..5)
   var played = tune.map(note => note + 60)
   played[offset] += 20
-  index = index_of(played)
+  index = plain_index(played)
   expect index.find_with_intervals(tune) == []
   expect outliers(index.find_with_intervals(tune, allow_outlier: true)) == [Outlier { offset }]
 }
@@ -151,21 +147,21 @@ test "the right value for an outlier may be outside its type's range" {
   found = Index<u8>.new([[250, 255, 0]]).find_with_intervals([0, 5, 10], allow_outlier: true)
   expect outliers(found) == [Outlier { offset: 2 }]
 
-  wide = index_of([2, 0]).find_with_intervals([Int.min_value() + 5, 3], allow_outlier: true)
+  wide = plain_index([2, 0]).find_with_intervals([Int.min_value() + 5, 3], allow_outlier: true)
   expect outliers(wide) == [Outlier { offset: 0, other_offset: 1 }]
 }
 
 test "two wrong values are too many" {
-  expect index_of([9, 2, 3, 4, 0]).find([1, 2, 3, 4, 5], :order, allow_outlier: true) == []
+  expect plain_index([9, 2, 3, 4, 0]).find([1, 2, 3, 4, 5], :order, allow_outlier: true) == []
 }
 
 test "both are named when either of two values could be the outlier" {
-  found = index_of([1, 3, 2, 4]).find([1, 2, 3, 4], :order, allow_outlier: true)
+  found = plain_index([1, 3, 2, 4]).find([1, 2, 3, 4], :order, allow_outlier: true)
   expect outliers(found) == [Outlier { offset: 1, other_offset: 2 }]
 }
 
 test "the positions that are blamed are those of the mode that's named" {
-  index = index_of([0, 25, 20, 30])
+  index = plain_index([0, 25, 20, 30])
   by_order = index.find([0, 10, 20, 30], :order, allow_outlier: true)
   expect outliers(by_order) == [Outlier { offset: 1, other_offset: 2 }]
   expect index.find_with_intervals([0, 10, 20, 30], :order, allow_outlier: true)
@@ -173,7 +169,7 @@ test "the positions that are blamed are those of the mode that's named" {
 }
 
 test "a broken tie counts as an outlier" {
-  found = index_of([5, 8, 5, 9, 6]).find([1, 2, 1, 3, 1], :order, allow_outlier: true)
+  found = plain_index([5, 8, 5, 9, 6]).find([1, 2, 1, 3, 1], :order, allow_outlier: true)
   expect outliers(found) == [Outlier { offset: 4 }]
 }
 
@@ -183,7 +179,7 @@ test "among directions, an outlier is one value that another could replace" {
     == [1]
 
   // A valley where the peak should be turns two steps around.
-  found = index_of([7, 6, 0, 2, 9]).find([2, 1, 5, 3, 4], :directions, allow_outlier: true)
+  found = plain_index([7, 6, 0, 2, 9]).find([2, 1, 5, 3, 4], :directions, allow_outlier: true)
   expect found
     == [Occurrence { sequence: 0, start: 0, mode: :directions, outlier: Outlier { offset: 2 } }]
 }

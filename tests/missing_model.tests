@@ -3,16 +3,15 @@
 
 import random
 import updown { Mode, PacedIndex }
-import ./model { Small, all_lists }
+import ./helpers { Small, all_lists, each_pace, marked, nan, widened }
 import ./models/missing { missing_model }
 import ./models/paced { Marked, ModelPace }
-import ./pace_model { each_pace, marked, widened }
-
-const nan = 0.0 / 0.0
 
 fn floats(values: [Int?]) -> List<F64> { values.map(value => value.map(v => F64(v)) else nan) }
 
-fn with_gaps(values: [Small?]) -> List<Int?> { values.map(value => value.map(v => Int(v))) }
+fn widened_where_known(values: [Small?]) -> List<Int?> {
+  values.map(value => value.map(v => Int(v)))
+}
 
 fn expect_agreement(sequences: [List<Int?>], pace: ModelPace, example: [Int]) {
   index =
@@ -41,7 +40,7 @@ test "generated sequences with gaps agree with the model" (
   example: List<Small>,
 ) {
   if example.is_empty() { return }
-  expect_agreement(lists.map(values => with_gaps(values)), each_pace(), widened(example))
+  expect_agreement(lists.map(values => widened_where_known(values)), each_pace(), widened(example))
 }
 
 test "random walks with short and long gaps agree with the model" {
@@ -67,7 +66,11 @@ test "no position in a result is that of a missing value" (
   example: List<Small>,
 ) {
   if example.is_empty() { return }
-  for (found, positions) in loosest_search(floats(with_gaps(values)), each_pace(), example) {
+  for (found, positions) in loosest_search(
+    floats(widened_where_known(values)),
+    each_pace(),
+    example,
+  ) {
     offsets = [found.outlier?.offset, found.outlier?.other_offset].filter_map(offset => offset)
     expect offsets.all(offset => values[found.start + offset] is not none)
     expect (positions + [found.start, found.last]).all(at => values[at] is not none)
@@ -79,7 +82,7 @@ test "an increasing transformation changes nothing across gaps" (
   example: List<Small>,
 ) {
   if example.is_empty() { return }
-  values = floats(with_gaps(small))
+  values = floats(widened_where_known(small))
   pace = each_pace()
   expect loosest_search(values.map(value => value.exp() - 20.0), pace, example)
     == loosest_search(values, pace, example)

@@ -3,6 +3,7 @@
 
 import random
 import updown { BadExample, Index, Mode, Occurrence, RelativeMode }
+import ./helpers { Small, all_lists, exponential, widened }
 import ./models/plain { model }
 
 fn expect_agreement(index: Index<Int>, example: [Int]) {
@@ -20,11 +21,6 @@ fn expect_agreement(index: Index<Int>, example: [Int]) {
   }
 }
 
-// Every list of the given size whose values are below the base.
-pub fn all_lists(size: Int, base: Int) -> List<List<Int>> {
-  List.filled_by(base.pow(size), n => List.filled_by(size, digit => n / base.pow(digit) % base))
-}
-
 test "every short example agrees with the model on every short sequence" {
   set_time_limit(120s)
   size = each(1..=4)
@@ -32,12 +28,9 @@ test "every short example agrees with the model on every short sequence" {
   for example in all_lists(size, size) { expect_agreement(index, example) }
 }
 
-pub type Small = Int where 0 <= it <= 4
-
 test "generated sequences agree with the model" (lists: List<List<Small>>, example: List<Small>) {
   if example.is_empty() { return }
-  index = Index<Int>.new(lists.map(values => values.map(value => Int(value))))
-  expect_agreement(index, example.map(value => Int(value)))
+  expect_agreement(Index<Int>.new(lists.map(values => widened(values))), widened(example))
 }
 
 test "integers of any size agree with the model" (values: List<Int>, example: List<Int>) {
@@ -69,14 +62,13 @@ test "altered copies of a long example agree with the model" {
   expect_agreement(Index<Int>.new(sequences), example)
 }
 
-pub fn stretched(value: Small) -> F64 { F64(value).exp() - 20.0 }
-
 test "an increasing transformation changes nothing" (values: List<Small>, example: List<Small>) {
   if example.is_empty() { return }
   mode: RelativeMode = each(:directions, :order)
   allow_outlier = each(false, true)
   plain = Index<Small>.new([values]).find(example, mode, allow_outlier)
-  expect Index<F64>.new([values.map(stretched)]).find(example.map(v => F64(v)), mode, allow_outlier)
+  expect Index<F64>.new([values.map(exponential)])
+      .find(example.map(v => F64(v)), mode, allow_outlier)
     == plain
   expect Index<Text>.new([values.map(v => "{v}")])
       .find(example.map(v => "x{v}"), mode, allow_outlier)

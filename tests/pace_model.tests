@@ -3,15 +3,8 @@
 
 import random
 import updown { Mode, Pace, PacedIndex, PacedOccurrence, Reach, RelativeMode }
-import ./model { Small, all_lists, stretched }
-import ./models/paced { Marked, ModelPace, paced_model }
-
-pub fn marked<T: Ordered + Owned + Copy>(
-  index: PacedIndex<T>,
-  found: [PacedOccurrence],
-) -> List<Marked> {
-  found.map(each => (each, index.point_positions(each)))
-}
+import ./helpers { Small, all_lists, each_pace, exponential, marked, widened }
+import ./models/paced { ModelPace, paced_model }
 
 fn expect_agreement(sequences: List<List<Int>>, pace: ModelPace, example: [Int]) {
   index = PacedIndex<Int>.new(sequences, pace.real())
@@ -28,12 +21,6 @@ fn expect_agreement(sequences: List<List<Int>>, pace: ModelPace, example: [Int])
     }
   }
 }
-
-pub fn each_pace() -> ModelPace {
-  each(:held, :turns(0), :turns(1), :turns(2), :turns(3), :turns(5), :turns(Int.max_value()))
-}
-
-pub fn widened(values: [Small]) -> List<Int> { values.map(value => Int(value)) }
 
 // An example of one value is found at every point, so this compares the points themselves.
 test "every short sequence has the model's points" {
@@ -139,7 +126,7 @@ test "an increasing transformation changes nothing" (values: List<Small>, exampl
   pace = each_pace().real()
   mode: RelativeMode = each(:directions, :order)
   plain = PacedIndex<Small>.new([values], pace).find(example, mode, allow_outlier: true)
-  floats = PacedIndex<F64>.new([values.map(stretched)], pace)
+  floats = PacedIndex<F64>.new([values.map(exponential)], pace)
   expect floats.find(example.map(v => F64(v)), mode, allow_outlier: true) == plain
 
   words = PacedIndex<Text>.new([values.map(v => "{v}")], pace)
