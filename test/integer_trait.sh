@@ -1,6 +1,6 @@
 #!/bin/sh
-# A caller's generic helpers can search by intervals, and be released. But no other type can be given
-# intervals, since a search relies on a rise being a positive one.
+# The trait Integer lets a caller's generic helpers search by intervals, and be released. But no other
+# type can be given that trait, since a search relies on a rise being a positive interval.
 . test/common/new_importer.sh
 
 cat > src/main.stet <<'END'
