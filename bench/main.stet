@@ -3,18 +3,9 @@
 
 import random
 import updown { Index, Mode }
+import ./common { random_walk, size_argument, usage }
 
 const sequence_size = 10_000
-
-fn random_walk(edit rng: random.Rng, size: Size) -> List<Int> {
-  var values = List<Int>(), value = 0
-  for _ in 0..size {
-    value += rng.below(13) - 6
-    values.push(value)
-  }
-
-  values
-}
 
 fn count_by_scanning(sequences: [List<Int>], example: [Int]) -> Int {
   var count = 0
@@ -51,9 +42,8 @@ fn time_searches(index: Index<Int>, example: [Int]) {
 }
 
 fn main() -> u8 {
-  [argument] = Env.args() else return usage()
-  total = argument.to_int() else return usage()
-  if total < 1 { return usage() }
+  total = size_argument() else return usage()
+  if total == 0 { return usage() }
 
   var rng = random.new(1)
   sequences =
@@ -63,9 +53,4 @@ fn main() -> u8 {
   Console.print("indexed in {Clock.monotonic() - began}")
   for size in [5, 8, 12, 24] { time_searches(index, index.sequences[0][..size]) }
   0
-}
-
-fn usage() -> u8 {
-  Log.line("give the number of values to index, such as 10000000")
-  2
 }

@@ -2,6 +2,7 @@
 
 import random
 import updown { Pace, PacedIndex }
+import ./common { random_walk, size_argument, usage }
 
 const nan = 0.0 / 0.0
 
@@ -21,23 +22,13 @@ fn time_paces(title: Str, prices: [F64], is_missing: fn(Size) -> Bool) {
 }
 
 fn main() -> u8 {
-  [argument] = Env.args() else return usage()
-  size = Size.of(argument.to_int() else return usage()) else return usage()
+  size = size_argument() else return usage()
 
-  var rng = random.new(1), price = 0
-  walk = List.filled_by(size, _ => {
-    price += rng.below(13) - 6
-    F64(price)
-  })
-
+  var rng = random.new(1)
+  walk = random_walk(edit rng, size).map(price => F64(price))
   time_paces("none missing", walk, _ => false)
   time_paces("half missing, at random", walk, _ => rng.below(2) == 0)
   time_paces("all missing but the middle one", walk, at => at != size / 2)
   time_paces("all missing", walk, _ => true)
   0
-}
-
-fn usage() -> u8 {
-  Log.line("give the number of values to index, such as 10000000")
-  2
 }

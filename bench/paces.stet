@@ -2,6 +2,7 @@
 
 import random
 import updown { Pace, PacedIndex }
+import ./common { random_walk, size_argument, usage }
 
 const head_and_shoulders: List<Int> = [2, 5, 3, 7, 4, 6, 1]
 
@@ -26,22 +27,13 @@ fn time_paces(title: Str, values: List<Int>) {
 }
 
 fn main() -> u8 {
-  [argument] = Env.args() else return usage()
-  size = Size.of(argument.to_int() else return usage()) else return usage()
+  size = size_argument() else return usage()
 
-  var rng = random.new(1), price = 0
-  time_paces("a random walk", List.filled_by(size, _ => {
-    price += rng.below(13) - 6
-    price
-  }))
+  var rng = random.new(1)
+  time_paces("a random walk", random_walk(edit rng, size))
 
   // Each peak is the highest so far and each valley the lowest, so a scan would go all the way
   // back.
   time_paces("a widening zigzag", List.filled_by(size, at => if at % 2 == 0 { at } else { -at }))
   0
-}
-
-fn usage() -> u8 {
-  Log.line("give the number of values to index, such as 10000000")
-  2
 }
