@@ -37,7 +37,6 @@ None.
 - An outlier is one wrong *value* in every mode, and not one wrong step. So among directions, the two
   steps that touch it may both differ, but some value in its place has to mend them. For the example
   1 2 3 4, the stretch 5 9 7 8 has an outlier, and 5 6 1 2 doesn't match.
-- `find` never looks at intervals, even to rank a transposition first.
 - An example of one value matches at every position. At a pace, one that reduces to a single point
   matches at every point.
 - A float's two zeros are equal, and its infinities are ordinary values.
@@ -46,8 +45,6 @@ None.
   range too, so among u8s, 250 255 0 has the intervals of 0 5 10 but for its last value.
 - Each stretch is returned under its best rank. So one that has the exact directions, and the
   intervals but for one value, is an exact `:directions` match when that mode is asked for.
-- A reach can drop a sequence's first or last values too. The first and last points that turns keeps
-  are those of the points that are left.
 - A point that's joined across dropped ones covers their positions, so only its first and last
   positions are sure to hold its value.
 - The first and last points that are left after the wiggles count in their row of highs or lows, so

@@ -1,9 +1,21 @@
 # updown: Same Ups and Downs
 
-A Stet package that finds the stretches of any ordered values that rise and fall as a short example
-does, such as a melody in another key or a price pattern at another scale.
+This is a Stet package for finding a shape in sequences of values. You give it your sequences and a
+short example, and it returns every stretch that rises and falls as the example does, whatever the
+values are. So it finds a melody in another key, or a price pattern at another scale. It can also
+forgive one wrong value, and find a shape whose parts last longer than the example's.
 
-Add it to your project with `stet add DIR scope/updown`, where DIR is this folder.
+## A first search
+
+Make a program and add the package to it. Here DIR is the folder that this file is in.
+
+```sh
+stet new tunes tool empty
+cd tunes
+stet add DIR scope/updown
+```
+
+Put this in src/main.stet, and run it with `stet run`. It prints the lines that follow it.
 
 ```stet
 import scope/updown { Index }
@@ -32,14 +44,14 @@ the prices have the same order from day 0
 the prices have the same order from day 2
 ```
 
-demo/main.stet is a longer example. Build it with `stet build demo/main.stet -o tmp/demo`.
+demo/main.stet is a longer example, which `stet run demo/main.stet` runs from this folder.
 
-## Calls
+## Searching an index
 
 | Call | What it does |
 |-|-|
 | `Index<T>.new(sequences)` | Indexes a list of sequences, which you can read back as `index.sequences`. It fails on a NaN, and says where that is. |
-| `index.find(example, mode, allow_outlier: false)` | Searches by `:directions` or `:order`. |
+| `index.find(example, mode, allow_outlier: false)` | Searches by `:directions` or `:order`. It never looks at intervals, even to rank the results. |
 | `index.find_with_intervals(example, mode: :intervals, allow_outlier: false)` | Searches integers of up to 64 bits, in any of the three modes, and ranks exact intervals first. |
 
 A search fails if the example is empty or holds a NaN. Positions count from 0.
@@ -101,10 +113,19 @@ the tune is sung from note 1 to note 6
 the head is on day 11, and the shoulders on 4 and 18
 ```
 
-| Pace | Its points |
-|-|-|
-| `Pace.held()`, for tunes | Each run of equal neighboring values is one point. |
-| `Pace.turns(reach: 0)`, for prices | It starts from the held points, and drops each that has both a higher and a lower one within the reach. With a reach above 0, each one left is a high, with none higher within the reach, or a low, with none lower. Of several highs in a row it keeps only the highest, and of lows the lowest, with any that tie, though the first and last points left always stay. Then it joins equal neighbors, and keeps the first, the last, the peaks and the valleys. |
+There are two paces. **`Pace.held()`** is for tunes, and makes one point of each run of equal
+neighboring values.
+
+**`Pace.turns(reach)`** is for prices, and keeps their peaks and valleys. Its reach says how far to look
+on each side of a point for noise, and is 0 if you leave it out. It starts from the held points, and
+then takes these steps.
+
+1. It drops each **wiggle**, which is a point that has both a higher and a lower one within the reach.
+2. With a reach above 0, each point that's left is a high, with none higher within the reach, or a
+   low, with none lower. Of several highs in a row it keeps only the highest, and of several lows only
+   the lowest, along with any that tie. The first and last points that are left always stay.
+3. It joins neighbors that are equal.
+4. It keeps the first point, the last, the peaks and the valleys.
 
 The example is reduced at the same pace, but always with a reach of 0, so draw it without noise. Its
 points are matched against consecutive points of one sequence, with the same modes, outliers, ranking
@@ -130,15 +151,11 @@ from other data which happens to fit can't be told apart,** and gets this index'
 | `:missing_sequence` | is in a sequence that this index lacks |
 | `:other_points` | doesn't run from the first position of one of that sequence's points to the last position of the same or a later one |
 
-**At turns, a leg is taken whole,** from one turn to the next. So an excerpt that's cut in mid-leg may
-not match its source. The excerpt 5 9 3 ends lower than it starts, but in 1 5 9 3 that leg starts at
-the 1, so a search by order doesn't find it. Cut an example at peaks and valleys.
-
 ### Choosing a reach
 
-A reach is a length and not a height. It's counted in held points, on each side, so a flat spell
-counts once. Apart from a sequence's first and last points, a point is a peak only if nothing within
-the reach is higher, and a valley only if nothing is lower.
+A reach is a length and not a height, and may be any Int from 0 up. It's counted in held points, on
+each side, so a flat spell counts once. Apart from a sequence's first and last points, a point is a
+peak only if nothing within the reach is higher, and a valley only if nothing is lower.
 
 - **Use 0 for clean data.** A reach of 1 gives the same points.
 - **Make it as long as a wiggle lasts,** from where the price turns back until it passes that level
@@ -183,7 +200,33 @@ the head is on day 6, and the shoulders on 2 and 9
   position 1 to 2.
 - An infinity isn't missing, and a NaN in the example is still refused.
 
-## Releasing a program
+## Limits
+
+### What a search at a pace can miss
+
+- **A wrong value that joins its neighbor, splits a run or removes a turn isn't one outlier,** since it
+  changes how many points there are. Held, 60 62 62 65 67 doesn't match the example 60 62 64 65 67,
+  even with an outlier allowed. At turns, 2 5 3 0 4 6 1 doesn't match 2 5 3 7 4 6 1. An `Index` finds
+  both.
+- **A reach can drop a sequence's first values and its latest ones.** With a reach of 2, the points of
+  10 20 30 40 50 40 30 20 25 22 are at 0, 4 and 7, so the last two days are in no result. The first
+  point of 25 27 22 30 40 50 40 30 is at 2.
+- **With a reach, an excerpt of noisy data seldom finds itself,** because an example keeps its wiggles.
+  Use the values of the excerpt's points as the example. With a reach of 2, the chart of 23 days above
+  doesn't find itself, but 20 50 30 70 40 60 10 finds it.
+- **At turns, a leg is taken whole,** from one turn to the next. So an excerpt that's cut in mid-leg
+  may not match its source. The excerpt 5 9 3 ends lower than it starts, but in 1 5 9 3 that leg starts
+  at the 1, so a search by order doesn't find it. Cut an example at peaks and valleys.
+
+### Mistakes that panic
+
+- **Giving `find` a `Mode` variable that holds `:intervals`** panics. Use the type `RelativeMode` to rule
+  it out. `RelativeMode.of(mode)` converts a mode that a user chose, and is none for `:intervals`.
+- **Giving a pace a reach from a variable that's negative** panics.
+- **Building a held `Pace` by hand, with a reach from a variable,** panics unless that's 0, as in
+  `Pace { keeps_only_turns: false, reach }`. Use `Pace.held()` instead.
+
+### Releasing a program
 
 A program with no claims of its own can be released with any ordered type, at a pace or with none.
 There are two limits, which are the same for both kinds of index.
@@ -230,85 +273,110 @@ of them missing.
 
 ## What's proved
 
-These are proved for searches of Int, i8 to i32 and u8 to u64 in every mode, and of F32 and F64 by
-directions or order. definitions/rules.stet defines a match, and proved.stet names the types.
+Unless a line says otherwise, it's proved for searches of Int, i8 to i32 and u8 to u64 in every mode,
+and of F32 and F64 by directions or order. A `PacedIndex` is proved to match points just as an `Index`
+matches values, at both paces and every reach, with or without missing values. So where a line speaks
+of stretches and their values, it holds of points too.
+
+### What's found, and in what order
 
 - Every stretch that matches is returned exactly once, including ones that overlap and, if it's
   allowed, ones with an outlier.
 - Whatever is returned lies inside one sequence, and matches in the mode that it names and in no
   stricter way that the call looks for.
-- An outlier is named only if the stretch needs one. Apart from that value, the stretch matches in the
-  mode that it names. Every position that could be blamed in that mode is named, and no other.
-- No occurrence is ranked before a stricter one, and those that tie are in order of sequence and
-  start.
-- Nothing is refused but a NaN or an empty example. A failure for a NaN says where the first one is.
-- No call runs forever, and none panics unless you make one of the two mistakes listed below.
-- A search compares a stretch with the example only if their first 16 steps go the same way. If an
-  outlier is allowed, one of those steps or two adjacent ones may differ.
-
-So are these laws, in laws/.
-
-- A strictly increasing transformation of the sequences, the example or both never changes the list
-  that `find` returns: it has the same occurrences, modes and outliers, in the same order. That's
-  proved within each type, and between Int and F64. A formula that rounds two different floats to
-  the same one isn't strictly increasing.
-- By directions or order, `find_with_intervals` returns the same stretches as `find`, and the same
-  ones need an outlier. So a transformation doesn't change those either, though it can change their
-  modes, their ranks and the positions that are blamed.
 - In order mode, equal values match only equal values, apart from an outlier.
 - Intervals are exact, however large the integers are.
+- No occurrence is ranked before a stricter one, and those that tie are in order of sequence and
+  start.
+- By directions or order, `find_with_intervals` returns the same stretches as `find`, and the same
+  ones need an outlier.
 
-These are proved for the same types at both paces, and for every reach, with or without missing
-values. definitions/pace_rules.stet defines the points, and the laws are in laws/ and lemmas/.
+### Outliers
+
+- An outlier is named only if the stretch needs one. Apart from that value, the stretch matches in the
+  mode that it names. Every position that could be blamed in that mode is named, and no other.
+- If another value at one position would make a stretch match, it counts as matching apart from that
+  one. This is proved only for Int.
+- If a stretch matches apart from one position, some number there would make it match. That number may
+  have to lie between two integers, or outside Int's range. This too is proved only for Int.
+
+### Points and positions
 
 - Sequences and examples are reduced to just the points that are described above. Points are in order
   and don't overlap, and each has its value at both its first and its last position.
 - At turns, apart from a sequence's first and last points, no peak has anything higher within its
   reach, and no valley has anything lower.
-- A search matches points just as an `Index` matches values, so the guarantees above hold of points.
 - Each start, last position and outlier's offset is that of the right point in your own sequence, and
   so is each of `point_positions`.
-- `point_positions` refuses just the occurrences that are listed above, for a reason that's true, and
-  never one that the same index found.
-- No occurrence is returned twice, and those that tie are in order of sequence and start.
-- The same things are refused as above, except for a NaN in a sequence when you allow missing values.
-  A failure for a NaN says where the first one is in what you gave.
-- A strictly increasing transformation never changes the list that `find` returns.
-- Repeating a value in place doesn't change the points' values, which are all that a search compares.
-  At turns with a reach of 0, nor does inserting a value that lies between its two neighbors.
-- Across gaps, `find` finds the same shapes as if you had filled the gaps in by hand, with the same
-  modes and ranking, and blames the same points. How their positions compare is only tested.
 - No result starts on a missing value, ends on one or blames one.
 
-That an outlier is a value which another could replace is proved only for Int, in every mode, in
-laws/outliers.stet.
+### Changes to the data that make no difference
 
-- If another Int at one position would make a stretch match, it counts as matching apart from that one.
-- If a stretch matches apart from one position, some number there would make it match. That number may
-  have to lie between two integers, or outside Int's range.
+- A strictly increasing transformation of the sequences, the example or both never changes the list
+  that `find` returns, at a pace or with none. It has the same occurrences, modes and outliers, in the
+  same order. That's proved within each type, and between Int and F64. A formula that rounds two
+  different floats to the same one isn't strictly increasing.
+- Nor does it change which stretches `find_with_intervals` returns by directions or order, though it
+  can change their modes, their ranks and the positions that are blamed.
+- At a pace, repeating a value in place doesn't change the points' values, which are all that a search
+  compares. At turns with a reach of 0, nor does inserting a value that lies between its two neighbors.
+- Across gaps, `find` finds the same shapes as if you had filled the gaps in by hand, with the same
+  modes and ranking, and blames the same points. How their positions compare is only tested.
 
-The proofs don't cover these two mistakes by a caller.
+### Failures and work
 
-- **Giving `find` a `Mode` variable that holds `:intervals`** panics. Use the type `RelativeMode` to rule
-  it out. `RelativeMode.of(mode)` converts a mode that a user chose, and is none for `:intervals`.
-- **Giving `Pace.turns` a variable that holds a negative reach** panics.
+- Indexing and searching refuse nothing but an empty example or a NaN, and a NaN in a sequence is
+  accepted if you allow missing values. A failure for a NaN says where the first one is in what you
+  gave.
+- `point_positions` refuses just the occurrences that are listed above, for a reason that's true, and
+  never one that the same index found.
+- No call runs forever, and none panics unless you make one of the three mistakes listed above.
+- A search compares a stretch with the example only if their first 16 steps go the same way. If an
+  outlier is allowed, one of those steps or two adjacent ones may differ.
 
 ## What's only tested
 
-- The wording of each failure.
-- That a search verifies each candidate just once, and that a lookup doesn't scan the index. No limit
-  on time or memory is proved.
-- That a long reach or a long gap doesn't slow indexing. test/large.sh indexes ten million values at
+- The wording of each failure is only tested. So is the reason that `point_positions` gives when
+  several are true, in the one case of another pace and a missing sequence.
+- Tests check that a search verifies each candidate just once, and that a lookup doesn't scan the
+  index. No limit on time or memory is proved.
+- test/large.sh checks that a long reach or a long gap doesn't slow indexing, on ten million values at
   each pace.
-- That the positions in a result are those that filling the gaps in by hand would give, except that
-  one in a gap moves to the nearest known value of its point.
-- That whole results differ only in their positions after a value is repeated or inserted in mid-leg.
-  What's proved is that the points' values are the same.
-- Searches of other types: text, decimals, tuples, lists, records and ranged integers.
-- Which programs can be released. The scripts in test/ and slow/ try those types, arrays, boxes, frozen
-  values and trees, generic helpers, and `must not panic` for each integer and float type.
+- Tests check that the positions in a result are those that filling the gaps in by hand would give,
+  except that one in a gap moves to the nearest known value of its point.
+- Tests check that whole results differ only in their positions after a value is repeated or inserted
+  in mid-leg. What's proved is that the points' values are the same.
+- Searches of text, decimals, tuples, lists, records and ranged integers are only tested.
+- Which programs can be released is only tested. The scripts in test/ and slow/ try those types,
+  arrays, boxes, frozen values and trees, generic helpers, and `must not panic` for each integer and
+  float type.
 
 Whole results are also compared with a slow model: on every short pattern, on generated and long
 ones, across each integer type's range, and on floats that are very close or very large. At each pace,
 they're compared on generated sequences and random walks, and so are the points of every short one,
 both with and without gaps.
+
+## Working on the package
+
+The running code is at the top of this folder, and each function's claims are in its own body.
+
+| Where | What's there |
+|-|-|
+| updown.stet | This is what callers import. Its parts index.stet and paced_index.stet have the two kinds of index. |
+| input_checks.stet, direction_index.stet, matching.stet, grading.stet | A search checks its input, looks up candidates, compares each with the example and grades it, in that order. direction.stet and integer.stet say what a step and an interval are. |
+| pace.stet, noise.stet, standing.stet | These reduce a sequence to points. |
+| definitions/ | The claims are written in these terms. rules.stet defines a match, pace_rules.stet the points, and guarantees.stet a right list of results. |
+| lemmas/ | These are facts about points, which the code's own proofs may cite. |
+| laws/ | These are the rules that are proved from the caller's side, with a file for each subject. The running code mustn't import them, or an importer's release might have to prove them again. |
+| proved.stet | This names the types that everything is proved for. A new generic law has to be cited there. proofs/ has the long proofs that Stet has saved. |
+| tests/ | These tests use the package as its callers do. They share helpers.tests, and the slow models in tests/models/. A module's own tests are beside it, as noise.tests is. |
+| test/, slow/ | These scripts release programs that import the package, and run the largest inputs. |
+| bench/, demo/ | These are the benchmarks and the longer example. |
+
+Run `stet test --fix` after an edit. Before a change lands, run `stet prove --thorough` and then
+`stet test --thorough --scripts`, which includes the scripts in test/.
+
+Those commands leave out slow/, whose scripts take a few minutes each. Run `sh slow/claims.sh` and
+`sh slow/no_panic.sh` from this folder whenever you change the running code or its claims, definitions/
+or lemmas/, and when you upgrade Stet. Any of those can stop an importer's release, even though the
+package's own proofs still pass.
