@@ -72,8 +72,8 @@ pub proof fn outline_is_of_held_values<T: Ordered>(values: [T], pace: Pace) {
   // Each stage does to the points what merging or dropping does to their values.
   reach = pace.reach
   prove identical(heights(values, one_each(values)), values)
-  dropping_drops_heights(values, one_each(values), gaps(values))
-  joining_merges(values, known_points(values))
+  dropping_drops_heights(values, one_each(values), gaps(values))  // Gives the known points.
+  joining_merges(values, known_points(values))                    // Gives the held points.
   dropping_drops_heights(values, held_points(values), held_noise(values, reach))
   joining_merges(values, denoised_points(values, reach))
   dropping_drops_heights(values, rejoined_points(values, reach), rejoined_mid_legs(values, reach))

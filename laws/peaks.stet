@@ -190,9 +190,12 @@ proof fn no_rival_is_beyond<T: Ordered>(
   if not is_beyond(values[top], value, standing) { return }
   prove reach > 1 and is_outdone(values, standings, top)
   prove every rival in 0..values.size { not is_outdone_by(values, standings, top, rival) } by {
+    // A rival would have to be outside the two neighbors.
     prove rival < before or after < rival
     neighbor = if rival < before { before } else { after }
     prove is_outdone_by(values, standings, neighbor, rival)
+
+    // Then that neighbor would be noise, and it isn't.
     prove is_outdone(values, standings, neighbor)
   }
 }

@@ -13,9 +13,10 @@ import ./joining { joining_keeps_order }
 pub proof fn points_are_in_order<T: Ordered>(values: [T], pace: Pace) {
   claim are_in_order(points_of(values, pace), values)
 
-  // Each stage keeps the order.
   reach = pace.reach
   held_are_in_order(values)
+
+  // Each later stage keeps that order.
   dropping_keeps_order(values, held_points(values), held_noise(values, reach))
   joining_keeps_order(values, denoised_points(values, reach))
   dropping_keeps_order(values, rejoined_points(values, reach), rejoined_mid_legs(values, reach))
